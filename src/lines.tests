@@ -1,0 +1,31 @@
+fn split(output: [u8]) -> List<Text> {
+  var splitter = Splitter.new()
+  splitter.feed(output).map(line => "{line.number} {line.text}")
+}
+
+expect split("Hall\nAttic\nCel") == ["1 Hall", "2 Attic"]
+expect split("Hall\r\n\r\n  \nAttic  \r\n") == ["1 Hall", "4 Attic"]
+expect split("north\rsouth\rdone\n") == ["1 north", "1 south", "1 done"]
+
+test "colors and titles are dropped" {
+  expect split("\u{1b}[1;31mHall\u{1b}(B\u{1b}[m\n") == ["1 Hall"]
+  expect split("\u{1b}]0;turn 1\u{7}Hall\u{1b}]0;turn 2\u{1b}\\ door\n") == ["1 Hall door"]
+  expect split("\u{1b}[2J\nHall\u{1b}[3\nAttic\u{1b}\n") == ["2 Hall", "3 Attic"]
+}
+
+test "lines that differ only in invalid bytes stay different" {
+  var splitter = Splitter.new()
+  lines = splitter.feed([0xe8, '\n', 0xe9, '\n'])
+  expect lines[0].text != lines[1].text
+}
+
+test "an endless line is taken in pieces" {
+  piece = ".".repeat(piece_bytes)
+  expect split("{piece}{piece}..\n") == ["1 {piece}", "1 {piece}", "1 .."]
+}
+
+test "it doesn't matter where a chunk ends" (first: List<u8>, second: List<u8>) {
+  var whole = Splitter.new(), parts = Splitter.new()
+  expect whole.feed(first + second) == parts.feed(first) + parts.feed(second)
+  expect whole.unfinished() == parts.unfinished()
+}
