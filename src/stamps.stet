@@ -1,0 +1,172 @@
+// Strips *stamps*, which are the timestamps and counters that make the same event read differently
+// each time. Other numbers stay, since "Room 12" and "Room 13" are different places.
+
+// What to strip. Each level includes those before it.
+pub type Level = times | counters | numbers
+
+const time_mark = "<time>"
+const number_mark = "<n>"
+
+const usual_labels: List<Text> = [
+  "attempt", "count", "counter", "cycle", "elapsed", "frame", "frames", "iter", "iteration", "lap",
+  "loop", "move", "moves", "retry", "round", "seq", "step", "steps", "tick", "ticks", "time",
+  "timestamp", "try", "ts", "turn", "turns",
+]
+
+const digits = ascii_set("0123456789")
+const label_separators = ascii_set(" \t:=#\"")
+const leading_punctuation = ascii_set(" \t[]()<>#:|+-")
+
+pub type Stripper { level: Level, labels: List<Text> }
+
+// A number after one of `extra_labels` is a counter, as one after "turn" is.
+pub fn Stripper.new(level: Level = :counters, extra_labels: [Text] = []) -> Stripper {
+  Stripper { level, labels: usual_labels + extra_labels.map(label => copy bare_label(label)) }
+}
+
+pub fn Stripper.strip_line(self, line: Str) -> Text { @strip(line, starts_line: true) }
+
+// Strips text from the middle of a line, where a number isn't a stamp just for coming first.
+pub fn Stripper.strip_phrase(self, phrase: Str) -> Text { @strip(phrase, starts_line: false) }
+
+fn Stripper.strip(self, text: Str, starts_line: Bool) -> Text {
+  // A number is leading if the line has only stamps and punctuation before it.
+  var stripped = "", rest = text, is_leading = starts_line
+  while rest.find_in(digits) is some(at) {
+    is_leading = is_leading and rest.skip(0, leading_punctuation) == at
+    stripped.add(rest[..at])
+    rest = rest[at..]
+    if @stamp(stripped, rest, is_leading) is some((mark, size)) {
+      remove_padding(edit stripped)
+      stripped.add(mark)
+      rest = rest[size..]
+    } else {
+      size = rest.skip(0, digits)
+      stripped.add(rest[..size])
+      rest = rest[size..]
+      is_leading = false
+    }
+  }
+
+  stripped + rest
+}
+
+// If `rest`, which begins with a digit, begins with a stamp, returns its mark and its size.
+fn Stripper.stamp(self, before: Str, rest: Str, is_leading: Bool) -> (Text, Size)? {
+  is_labeled = @ends_with_label(before)
+  after_time = after_date(rest)
+    else after_clock(rest, needs_seconds: not is_leading and not is_labeled)
+    else (if ends_with_letter(before) { none } else { after_duration(rest) })
+    else (if is_leading { after_bare_time(rest) } else { none })
+  if after_time is some(after) { return (time_mark, rest.size - after.size) }
+
+  after = after_number(rest)
+  is_stripped = match @level {
+    :times => false
+    :counters => is_labeled and not has_shape(after, ",9")  // "move 3,4" names a place.
+      or is_leading and is_line_counter(before, after)
+    :numbers => true
+  }
+
+  if is_stripped { (number_mark, rest.size - after.size) } else { none }
+}
+
+fn Stripper.ends_with_label(self, text: Str) -> Bool {
+  words = bare_label(text)
+  @labels.any(label => {
+    words.last_bytes(label.size).equals_no_case_ascii(label)
+      and not ends_with_letter(words[..words.size - label.size])
+  })
+}
+
+fn bare_label(text: Str) -> Str {
+  last = text.bytes.find_last_where(byte => not label_separators.has(byte)) else return ""
+  text[..last + 1]
+}
+
+// Whether a leading number is written as in `[42]`, `#42` or `42:`.
+fn is_line_counter(before: Str, after: Str) -> Bool {
+  before.trim_end().ends_with("[") and after.starts_with("]")
+    or before.ends_with("#")
+    or after.starts_with(":") and not has_shape(after, ":9")
+}
+
+// A number that's aligned to the right loses a space each time that it gains a digit.
+fn remove_padding(edit text: Text) {
+  end = text.trim_end().size
+  if end == 0 or text[end - 1] is '[' | '(' { text.truncate(end) } else { text.truncate(end + 1) }
+}
+
+// The functions below return what follows the thing that they name, or none if `text` doesn't
+// begin with one.
+
+// 2027-01-07, 2027/01/07 or 07/01/2027, with any time of day that follows
+fn after_date(text: Str) -> Str? {
+  rest = try after_shape(text, ["9999-99-99", "9999/99/99", "99/99/9999"])
+  clock = after_shape(rest, ["T", " "]) else return rest
+  after_clock(clock, needs_seconds: false) else rest
+}
+
+// 20:33:09, 20:33:09.125+01:00 or 8:33 pm. A bare 20:33 may be a place on a grid.
+fn after_clock(text: Str, needs_seconds: Bool) -> Str? {
+  after_minutes = try after_shape(text, ["99:99", "9:99"])
+  var rest = after_minutes
+  if after_shape(rest, [":99"]) is some(after_seconds) {
+    rest = after_fraction(after_seconds, [".9", ",9"])
+    rest = after_shape(rest, ["Z", "+99:99", "-99:99", "+9999", "-9999"]) else rest
+  }
+
+  rest = after_unit(rest, [" am", " pm", " AM", " PM", "am", "pm", "AM", "PM"]) else rest
+  is_bare = rest.size == after_minutes.size
+  if has_shape(rest, "9") or is_bare and needs_seconds { none } else { rest }
+}
+
+// 12ms, 0.53s or 1h2m3s. A bare 30m may be a distance.
+fn after_duration(text: Str) -> Str? {
+  var rest = after_number(text)
+  for unit in ["h9", "m9"] {
+    if has_shape(rest, unit) { rest = after_number(rest[1..]) }
+  }
+
+  after_unit(rest, ["s", "ms", " ms", "us", "µs", "ns"])
+}
+
+// Unix time, such as 1799353989, or seconds to three or more places, such as 12.345
+fn after_bare_time(text: Str) -> Str? {
+  whole = text.skip(0, digits)
+  if whole >= 10 or has_shape(text[whole..], ".999") { after_number(text) } else { none }
+}
+
+// 42, 1,024 or 0.5
+fn after_number(text: Str) -> Str {
+  var rest = text[text.skip(0, digits)..]
+  while has_shape(rest, ",999") and not has_shape(rest, ",9999") { rest = rest[4..] }
+  after_fraction(rest, [".9"])
+}
+
+fn after_fraction(text: Str, starts: [Str]) -> Str {
+  rest = after_shape(text, starts) else return text
+  rest[rest.skip(0, digits)..]
+}
+
+fn after_unit(text: Str, units: [Str]) -> Str? {
+  rest = try after_shape(text, units)
+  if rest.get(0) is some(next) and (next.is_letter() or next.is_digit()) { none } else { rest }
+}
+
+fn after_shape(text: Str, shapes: [Str]) -> Str? {
+  shape = try shapes.first_where(each => has_shape(text, each))
+  text[shape.size..]
+}
+
+// Whether `text` begins with `shape`, in which 9 stands for any digit.
+fn has_shape(text: Str, shape: Str) -> Bool {
+  if text.size < shape.size { return false }
+  for at, wanted in shape.bytes {
+    if text[at] != wanted and not (wanted == '9' and text[at].is_digit()) { return false }
+  }
+
+  true
+}
+
+fn ends_with_letter(text: Str) -> Bool { text.bytes.last() is some(byte) and byte.is_letter() }

@@ -1,0 +1,97 @@
+fn strip(line: Str) -> Text { Stripper.new().strip_line(line) }
+
+test "timestamps are stripped" {
+  time = each(
+    "2027-01-07T20:33:09Z",
+    "2027-01-07T20:33:09.125+01:00",
+    "2027-01-07 20:33:09,125",
+    "2027/01/07 20:33",
+    "07/01/2027",
+    "20:33:09",
+    "8:33 pm",
+    "12ms",
+    "0.53s",
+    "1h2m3s",
+    "7µs",
+  )
+  expect strip("[{time}] Hall") == "[<time>] Hall"
+  expect strip("Hall at {time}, dark") == "Hall at <time>, dark"
+}
+
+test "some numbers are times only at the start of a line" {
+  time = each("20:33", "1799353989", "1799353989125", "12.345")
+  expect strip("{time} Hall") == "<time> Hall"
+  expect strip("Hall {time}") == "Hall {time}"
+}
+
+test "counters are stripped" {
+  expect strip("Turn 41: Hall") == "Turn <n>: Hall"
+  expect strip("Score: 10  Moves: 1,024") == "Score: 10  Moves: <n>"
+  expect strip("retry_count=3 room=7") == "retry_count=<n> room=7"
+  expect strip(`{"tick": 9, "room": 7}`) == `{"tick": <n>, "room": 7}`
+  expect strip("Time: 9:05, Hall") == "Time: <time>, Hall"
+  expect strip("[20:33:09] [42] Hall") == "[<time>] [<n>] Hall"
+  expect strip("#42 Hall") == "#<n> Hall"
+  expect strip("42: Hall") == "<n>: Hall"
+}
+
+test "a number's padding goes with it" {
+  expect strip("[    9.125] turn   9") == strip("[10009.125] turn 100")
+  expect strip("  9: Hall") == strip("100: Hall")
+}
+
+test "numbers and spaces that tell places apart are kept" {
+  line = each(
+    "Room 12",
+    "Room #12",
+    "Room [12]",
+    "12 coins lie here",
+    "(3, 4) forest",
+    "3,4: forest",
+    "move 3,4",
+    "at 10:15",
+    "3:4 forest",
+    "return 7",
+    "30m deep",
+    "2 swords",
+    "3sticks",
+    "cave b2s",
+    "|  @ |",
+    "é1é",
+  )
+  expect strip(line) == line
+}
+
+test "the user can add labels, and strip less or more" {
+  expect Stripper.new(:counters, ["Zug:", "t"]).strip_line("zug 4, t=5, at 6")
+    == "zug <n>, t=<n>, at 6"
+
+  line = "20:33:09 turn 4, room 7"
+  expect Stripper.new(:times).strip_line(line) == "<time> turn 4, room 7"
+  expect Stripper.new(:numbers).strip_line(line) == "<time> turn <n>, room <n>"
+}
+
+test "a phrase has no leading numbers" {
+  expect Stripper.new().strip_phrase("#3 key (turn 9)") == "#3 key (turn <n>)"
+}
+
+table Piece | text: Str {
+  one       | "1"
+  two       | "20"
+  colon     | ":"
+  dot       | "."
+  comma     | ","
+  space     | " "
+  bracket   | "["
+  label     | "turn"
+  minutes   | "m"
+  seconds   | "s"
+  accent    | "µ"
+}
+
+test "whatever the line, the word after it stays" (pieces: List<Piece>, level: Level) {
+  line = pieces.map(piece => piece.text).join("") + " Hall"
+  stripped = Stripper.new(level, ["µ"]).strip_line(line)
+  expect stripped.ends_with(" Hall")
+  if level == :numbers { expect stripped.find_in(digits) is none }
+}
