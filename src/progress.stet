@@ -1,0 +1,86 @@
+// Finds the progress that a line declares, and remembers what the bot has had before.
+import ./stamps
+
+// Something gained, such as the item "lamp" or the level "3".
+pub data Item { kind: Text, name: Text }
+
+// How a line declares progress, written as in `You take the {item}.`
+pub type Pattern { before: Text, kind: Text, after: Text }
+  where not (before.is_empty() and after.is_empty())
+
+pub Pattern is Shown {
+  fn text(self) -> Text { "{@before}\{{@kind}}{@after}" }
+}
+
+pub Pattern is FromText {
+  misfit = "must have some text and one name in braces, as in 'You take the \{item}.'"
+
+  fn read(text: Str) -> Pattern? {
+    (before, kind, after) = try cut_at_hole(text)
+    if cut_at_hole(after) is not none { return none }
+    if before.is_empty() and after.is_empty() { return none }
+    Pattern { before, kind, after }
+  }
+}
+
+pub fn Pattern.usual() -> Pattern { Pattern { before: "PROGRESS:", kind: "item", after: "" } }
+
+const kind_letters = ascii_set_where(c => c is 'a'..='z' | 'A'..='Z' | '_')
+
+// Cuts at the first `{word}`. Any other brace is plain text, so a pattern can match JSON.
+fn cut_at_hole(text: Str) -> (Str, Str, Str)? {
+  for at, byte in text.bytes {
+    if byte != '{' { continue }
+    end = text.skip(at + 1, kind_letters)
+    if end > at + 1 and text.get(end) == '}' {
+      return (text[..at], text[at + 1..end], text[end + 1..])
+    }
+  }
+
+  none
+}
+
+// Returns every item that `line` declares. Their names are stripped, or "lamp (turn 9)" would be
+// new on every turn.
+pub fn Pattern.items_in(self, line: Str, stripper: stamps.Stripper) -> List<Item> {
+  var items = List<Item>(), rest = line
+  while @first_match(rest) is some((found, after)) {
+    name = if @before.is_empty() {
+      stripper.strip_line(found)
+    } else {
+      stripper.strip_phrase(found)
+    }
+
+    if not name.is_empty() { items.push(Item { kind: @kind, name }) }
+    rest = after
+  }
+
+  items
+}
+
+// Returns the text in the hole, and what follows the match.
+fn Pattern.first_match(self, text: Str) -> (Str, Str)? {
+  rest = text[try text.find_bytes(@before) + @before.size..]
+  end = if @after.is_empty() { rest.size } else { try rest.find_bytes(@after) }
+  (rest[..end].trim(), rest[end + @after.size..])
+}
+
+// Every item that the bot has ever had. Nothing is forgotten, so nothing is new twice.
+pub type Collection { pub readonly items: Set<Item> = Set() }
+
+pub fn Collection.new() -> Collection { Collection {} }
+
+// Adds the items, and returns the last of them that was new.
+pub fn Collection.add(edit self, gained: [Item]) -> Item? {
+  claim (result is none) == every item in gained { (old @items).has(item) }
+  claim every item: Item {
+    @items.has(item) == ((old @items).has(item) or gained.has(item))
+  }
+
+  var newest: Item? = none
+  for item in gained {
+    if @items.add(item) { newest = item }
+  }
+
+  newest
+}
