@@ -1,6 +1,7 @@
 // Decides when a bot has gone in circles for too long. A verdict only ever comes with a line of
 // output, so silence can't cause one.
 import ./cycles
+import ./familiar
 import ./lines { Line }
 import ./progress { Item }
 
@@ -9,7 +10,9 @@ pub type Repeats = Size where it >= 2
 pub data Rules {
   repeats: Repeats,             // How many laps an exact loop is allowed.
   longest_loop: cycles.Period,  // The most lines that one lap can have.
-  patience: Duration,           // How long the bot has to get out after that.
+  wander: Size,                 // How many familiar lines in a row are allowed.
+  memory: Size,                 // How many lines back a familiar one may have been seen.
+  patience: Duration,           // How long the bot has to get out, once it has used up either.
   context: Size,                // How many lines to keep of the way in.
 }
 
@@ -21,7 +24,10 @@ pub data Gain { item: Item, line_number: Int }
 // Where some repetition began, and the lines just before that.
 pub data Entry { line_number: Int, lead_in: List<Line> }
 
-pub type Finding = exact(cycles.Loop)
+// A run of `line_count` familiar lines, and how often it was in each state.
+pub data Wandering { line_count: Size, visits: Map<Text, Int> }
+
+pub type Finding = exact(cycles.Loop) | wandering(Wandering)
 
 // `line_number` is that of the line that used up the allowance.
 pub data Verdict { finding: Finding, entry: Entry, line_number: Int, last_gain: Gain? }
@@ -29,6 +35,7 @@ pub data Verdict { finding: Finding, entry: Entry, line_number: Int, last_gain: 
 pub type Watch {
   rules: Rules,
   collection: progress.Collection,
+  memory: familiar.Memory,
   last_gain: Gain? = none,
   transcript: Deque<Line> = Deque(),  // The latest lines, oldest first.
   stretch: Stretch,
@@ -38,13 +45,22 @@ pub type Watch {
 type Stretch {
   tracker: cycles.Tracker,
   suspects: Map<Size, Suspect> = Map(),  // The latest loop of each period.
+  streak: Streak? = none,
 }
+
+// The familiar lines since the last unfamiliar one.
+type Streak { suspect: Suspect, wandering: Wandering = Wandering { line_count: 0, visits: Map() } }
 
 // Some repetition that's under way. It's overdue once it has printed all that it's allowed to.
 type Suspect { entry: Entry, overdue_since: MonotonicTime? = none }
 
 pub fn Watch.new(rules: Rules) -> Watch {
-  Watch { rules, collection: progress.Collection.new(), stretch: Stretch.new(rules) }
+  Watch {
+    rules,
+    collection: progress.Collection.new(),
+    memory: familiar.Memory.new(rules.memory),
+    stretch: Stretch.new(rules),
+  }
 }
 
 fn Stretch.new(rules: Rules) -> Stretch {
@@ -59,7 +75,10 @@ pub fn Watch.observe(edit self, seen: Observation, now: MonotonicTime) -> Verdic
 
   // New progress resets the allowance.
   claim if is_progress {
-    result is none and @since_progress().size == 0 and @stretch.suspects.is_empty()
+    result is none
+      and @since_progress().size == 0
+      and @stretch.suspects.is_empty()
+      and @stretch.streak is none
   }
 
   // Regaining an item doesn't, and no item is forgotten.
@@ -82,6 +101,7 @@ pub fn Watch.observe(edit self, seen: Observation, now: MonotonicTime) -> Verdic
 
   line_number = seen.line.number
   @transcribe(seen.line)
+  is_familiar = @memory.visit(seen.state)
   if @collection.add(seen.items) is some(item) {
     @last_gain = Gain { item, line_number }
     @stretch = Stretch.new(@rules)
@@ -89,7 +109,8 @@ pub fn Watch.observe(edit self, seen: Observation, now: MonotonicTime) -> Verdic
   }
 
   @stretch.tracker.push(seen.state)
-  (finding, entry) = try @outlasting_loop(now)
+  if is_familiar { @extend_streak(seen.state) } else { @stretch.streak = none }
+  (finding, entry) = try (@outlasting_loop(now) else @outlasting_streak(now))
   Verdict { finding, entry, line_number, last_gain: @last_gain }
 }
 
@@ -115,6 +136,25 @@ fn Watch.outlasting_loop(edit self, now: MonotonicTime) -> (Finding, Entry)? {
   }
 
   none
+}
+
+fn Watch.extend_streak(edit self, state: Str) {
+  var streak = @stretch.streak.take() else Streak { suspect: Suspect { entry: @entry_of_last(1) } }
+  streak.wandering.line_count += 1
+  streak.wandering.visits.increment(state)
+  @stretch.streak = streak
+}
+
+fn Watch.outlasting_streak(edit self, now: MonotonicTime) -> (Finding, Entry)? {
+  edit streak = @stretch.streak else return none
+  if streak.wandering.line_count < @rules.wander { return none }
+  if not streak.suspect.stays_overdue(now, @rules.patience) { return none }
+
+  // The lines of an exact loop are familiar too, but it has an allowance of its own. Two laps
+  // wouldn't do here: output that never settles into one loop can end with two laps at every line,
+  // and would never be stopped. With three, it can't.
+  if @stretch.tracker.has_laps(3) { return none }
+  (:wandering(streak.wandering), streak.suspect.entry)
 }
 
 // Notes that the suspect is overdue, and returns whether it has been for `patience`.
