@@ -1,0 +1,106 @@
+// Runs the bot, passes on what it prints, and stops it.
+import exec
+import io
+import net
+import system
+import tasks
+
+const chunk_bytes = 65_536
+
+// Dropping a Bot kills it, and every process that it has started.
+pub type Bot {
+  child: exec.Child,
+  output: net.ConnId,
+  pub readonly lost_output: io.Error? = none,  // Why its output is no longer passed on.
+}
+
+pub type StartFailure = not_runnable | failed(system.FsError)
+
+pub fn Bot.start(program: Setting, arguments: [Text]) -> Bot {
+  // On a pipe, most programs hold their output back until they have some kilobytes of it. So the
+  // bot gets a terminal, which is set to pass on its bytes unchanged.
+  var modes = exec.TerminalModes {}
+  modes.set([:opost], false)
+  (columns, rows) = if Terminal.size(:output) is :ok(width, height) {
+    (width, height)
+  } else {
+    (80, 24)
+  }
+
+  options = exec.Start {
+    input: :inherit,
+    output: :terminal,
+    error: :terminal,
+    terminal_modes: modes,
+    columns,
+    rows,
+    group: :tree(0s),
+    passes_inherited_fds: true,
+  }
+
+  child = match exec.start(exec.any_program(program, arguments), options) {
+    :started(started) => started
+    :not_runnable => fail StartFailure.not_runnable
+    :failed(cause) => fail StartFailure.failed(cause)
+  }
+
+  output = Exec.stream(child, :output) else panic("the output is a terminal")
+  Bot { child, output }
+}
+
+// Waits for the bot to print something, copies that to standard output, and returns it. Returns
+// none if its output has ended, the deadline has passed or the task is canceled.
+pub fn Bot.relay(edit self, deadline: MonotonicTime = MonotonicTime.distant_future()) -> List<u8>? {
+  time_left = deadline - Clock.monotonic()
+  if time_left <= 0s or tasks.is_canceled() { return none }
+  var chunk = List<u8>()
+  :ok(_) =
+    tasks.limit_waits(time_left, () => Net.read(@output, edit chunk, chunk_bytes)) else return none
+  if @lost_output is none {
+    io.write_stdout(chunk) catch e { @lost_output = e }
+  }
+
+  chunk
+}
+
+// Relays its output until the bot and its descendants have ended, and returns its exit code as a
+// shell would. Returns none if they haven't by the deadline, or the task is canceled.
+pub fn Bot.wait_for_exit(
+  edit self,
+  deadline: MonotonicTime = MonotonicTime.distant_future(),
+) -> u8? {
+  while @relay(deadline) is not none {}
+  match tasks.limit_waits(deadline - Clock.monotonic(), () => exec.wait_for_end(@child)) {
+    :exited(code) => u8(code)
+    :killed(signal) => u8(128 + signal)
+    :gone | :timed_out => none
+  }
+}
+
+pub table Ending | description: Str {
+  stopped        | "The bot was stopped."
+  killed         | "The bot didn't stop in time, and was killed."
+  unstoppable    | "The bot was sent SIGKILL, but wasn't seen to end."
+  exited         | "The bot had already exited."
+}
+
+// Sends SIGTERM, and SIGKILL after `grace`, even if the task is canceled.
+pub fn Bot.stop(edit self, grace: Duration) -> Ending {
+  tasks.uncanceled(forever, () => {
+    ending = @terminate(grace)
+
+    // Its last words may still be in the terminal.
+    deadline = Clock.monotonic() + 1s
+    while @relay(deadline) is not none {}
+    ending
+  })
+}
+
+fn Bot.terminate(edit self, grace: Duration) -> Ending {
+  if Exec.has_ended(@child) { return :exited }
+
+  // If this can't be sent, the kill below still follows.
+  _ = Exec.signal(@child, :term, group: true)
+  if @wait_for_exit(Clock.monotonic() + grace) is not none { return :stopped }
+  if exec.stop(@child, :kill, 0s) is :timed_out { :unstoppable } else { :killed }
+}
