@@ -3,21 +3,13 @@ import cli
 import io
 import sockets
 import ./bot { Bot }
+import ./monitor { Monitor }
+import ./options { Options }
+import ./report
+import ./watch { Verdict }
 
-// Runs COMMAND, and stops it if its output shows that it's going in circles.
-data Options {
-  grace: Wait = 5s,  // the time between SIGTERM and SIGKILL
-  command: cli.Setting,
-  arguments: cli.Rest,
-}
-
-Options is cli.Cli {
-  grace as "--grace TIME"
-  command as "COMMAND"
-  arguments as "ARGUMENT"
-}
-
-type Wait = Duration where it >= 0s, "can't be negative"
+const wandering_code: u8 = 123
+const exact_loop_code: u8 = 124
 
 // These follow timeout(1) and the shell.
 const failure_code: u8 = 125
@@ -30,11 +22,39 @@ fn run(options: Options) -> u8 {
     return report_start_failure(options.command.text(), failure)
   }
 
-  while running.lost_output is none and running.relay() is not none {}
-  exit_code = if running.lost_output is none { running.wait_for_exit() } else { none }
-  if exit_code is none { _ = running.stop(options.grace) }
-  if running.lost_output is some(e) { return report_lost_output(e) }
-  exit_code else failure_code  // After a signal, main ends by that instead.
+  exit_code = match await_verdict(edit running, options.monitor()) {
+    some(verdict) => intervene(edit running, verdict, options)
+    none => see_out(edit running, options.grace)
+  }
+
+  if running.lost_output is some(e) { report_lost_output(e) } else { exit_code }
+}
+
+// Returns none if the bot's output ends or can't be passed on, or a signal arrives.
+fn await_verdict(edit running: Bot, take monitor: Monitor) -> Verdict? {
+  while running.lost_output is none and running.relay() is some(chunk) {
+    if monitor.feed(chunk, Clock.monotonic()) is some(verdict) { return verdict }
+  }
+
+  none
+}
+
+fn intervene(edit running: Bot, verdict: Verdict, options: Options) -> u8 {
+  ending = running.stop(options.grace)
+
+  // This comes last, so that none of the bot's output scrolls it away.
+  io.print_error("\n{report.describe(verdict)}\n{ending.description}")
+  match verdict.finding {
+    :exact(_) => exact_loop_code
+    :wandering(_) => wandering_code
+  }
+}
+
+// Returns the bot's own exit code, unless lost output or a signal means that it has to be stopped.
+fn see_out(edit running: Bot, grace: Duration) -> u8 {
+  if running.lost_output is none and running.wait_for_exit() is some(code) { return code }
+  _ = running.stop(grace)
+  failure_code
 }
 
 fn report_start_failure(program: Str, failure: bot.StartFailure) -> u8 {

@@ -49,3 +49,105 @@ test "the bot is stopped once nobody reads its output" {
     expect Exec.signals == [:term]
   })
 }
+
+// A bot that prints one of these lines each second, and then falls silent for a day.
+fn playing(lines: [Text]) -> Script {
+  var steps = List<ScriptStep>()
+  for line in lines { steps += [:stdout("{line}\n"), :sleep(1s)] }
+  Script { steps: steps + [:sleep(24h)] }
+}
+
+fn stamped(lines: [Text]) -> List<Text> {
+  List.filled_by(lines.size, at => "[03:00:{at.zero_pad(2)}] turn {at + 1}: {lines[at]}")
+}
+
+fn words(text: Str) -> List<Text> { text.words().map(word => copy word) }
+
+test "an exact loop is shown with its way in" {
+  rooms = words("Gate PROGRESS:lamp Cellar Stairs" + " Hall Attic".repeat(9))
+  with_bot(playing(stamped(rooms)), () => {
+    result = run_command("--repeats 3 --patience 2s --context 2 bot")
+    expect result.exit_code == 124
+    expect result.stderr == """
+
+      circles: exact loop of 2 lines, repeated 4 times (lines 5 to 12)
+      Its last new progress was item "lamp", at line 2.
+
+      How it got there:
+             3  [03:00:02] turn 3: Cellar
+             4  [03:00:03] turn 4: Stairs
+             5  (the repetition begins)
+
+      The loop:
+                [<time>] turn <n>: Hall
+                [<time>] turn <n>: Attic
+
+      The bot was stopped.
+
+      """
+  })
+}
+
+test "wandering is shown with its most visited states" {
+  with_bot(playing(words("a b c d e f g h i j k l l k j i h g f e d c b a c")), () => {
+    result = run_command("--wander 13 --patience 0s --context 1 bot")
+    expect result.exit_code == 123
+    expect result.stderr == """
+
+      circles: wandering among 12 familiar states (lines 13 to 25)
+      It never declared any progress.
+
+      How it got there:
+            12  l
+            13  (the repetition begins)
+
+      Visits to each:
+            2x  c
+            1x  l
+            1x  k
+            1x  j
+            1x  i
+            1x  h
+            1x  g
+            1x  f
+            1x  e
+            1x  d
+                (and 2 more)
+
+      The bot was stopped.
+
+      """
+  })
+}
+
+test "silence isn't a loop, even after a burst that used up the allowance" {
+  before = each("", "Hall\n".repeat(50), "\n".repeat(50))
+  with_bot(Script { steps: [:stdout(before), :sleep(10m), :stdout("\n"), :sleep(10m)] }, () => {
+    expect start_command("bot").wait_for_exit(1h) == 0
+    expect Exec.signals.is_empty()
+  })
+}
+
+test "numbered rooms are different, unless the user says otherwise" {
+  with_bot(playing(List.filled_by(60, at => "Room {at}")), () => {
+    expect start_command("bot").wait_for_exit(1h) is none
+    expect start_command("--counter room bot").wait_for_exit(1h) == 124
+    expect start_command("--strip numbers bot").wait_for_exit(1h) == 124
+  })
+}
+
+test "a rising score is progress even when numbers are stripped, and a regained one isn't" {
+  (scores, expected) = each((99, 0), (3, 124))
+  with_bot(playing(List.filled_by(60, at => "score={at % scores}")), () => {
+    process = start_command(`--strip numbers --progress score={score} bot`)
+    expect process.wait_for_exit(25h) == expected
+  })
+}
+
+test "a wrong command line starts nothing" {
+  arguments =
+    each("", "--repeats 1 bot", "--wander 0 bot", "--progress lamp bot", "--patience=-1s bot")
+  with_bot(Script {}, () => {
+    expect run_command(arguments).exit_code == 2 and Exec.calls.is_empty()
+  })
+}

@@ -1,0 +1,50 @@
+// Words a verdict for the person who reads it in the morning.
+import printf
+import ./watch { Verdict }
+
+const most_states_shown = 10
+
+pub fn describe(verdict: Verdict) -> Text {
+  span = "lines {verdict.entry.line_number} to {verdict.line_number}"
+  (headline, details) = match verdict.finding {
+    :exact(found) => (
+      "exact loop of {found.cycle.size.with_noun("line", "lines")}, repeated {found.laps} times",
+      "The loop:\n" + found.cycle.map(state => row("", state)).join(""),
+    )
+    :wandering(found) => (
+      "wandering among {found.visits.size.with_noun("familiar state", "familiar states")}",
+      "Visits to each:\n" + most_visited(found.visits),
+    )
+  }
+
+  "circles: {headline} ({span})\n{last_progress(verdict.last_gain)}\n{way_in(verdict.entry)}\n{details}"
+}
+
+fn last_progress(last_gain: watch.Gain?) -> Text {
+  gain = last_gain else return "It never declared any progress.\n"
+  name = printable(gain.item.name)
+  "Its last new progress was {gain.item.kind} \"{name}\", at line {gain.line_number}.\n"
+}
+
+fn way_in(entry: watch.Entry) -> Text {
+  var text = "How it got there:\n"
+  for line in entry.lead_in { text += row("{line.number}", line.text) }
+  text + row("{entry.line_number}", "(the repetition begins)")
+}
+
+fn most_visited(visits: Map<Text, Int>) -> Text {
+  var text = ""
+  for entry in visits.entry_list().sorted_by(each => -each.value).first_items(most_states_shown) {
+    text += row("{entry.value}x", entry.key)
+  }
+
+  if visits.size > most_states_shown {
+    text += row("", "(and {visits.size - most_states_shown} more)")
+  }
+
+  text
+}
+
+fn row(label: Str, text: Str) -> Text { "{label.pad_start(8)}  {printable(text)}\n" }
+
+fn printable(text: Str) -> Text { printf.replace_control_chars(text.replace("\t", " ")) }
