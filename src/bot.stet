@@ -4,6 +4,7 @@ import io
 import net
 import system
 import tasks
+import unix
 
 const chunk_bytes = 65_536
 
@@ -16,7 +17,8 @@ pub type Bot {
 
 pub type StartFailure = not_runnable | failed(system.FsError)
 
-pub fn Bot.start(program: Setting, arguments: [Text]) -> Bot {
+// Unless `reserves_input` keeps it for `send`, the bot reads this program's standard input.
+pub fn Bot.start(program: Setting, arguments: [Text], reserves_input: Bool) -> Bot {
   // On a pipe, most programs hold their output back until they have some kilobytes of it. So the
   // bot gets a terminal, which is set to pass on its bytes unchanged.
   var modes = exec.TerminalModes {}
@@ -28,7 +30,7 @@ pub fn Bot.start(program: Setting, arguments: [Text]) -> Bot {
   }
 
   options = exec.Start {
-    input: :inherit,
+    input: if reserves_input { :pipe } else { :inherit },
     output: :terminal,
     error: :terminal,
     terminal_modes: modes,
@@ -77,11 +79,24 @@ pub fn Bot.wait_for_exit(
   }
 }
 
+// Writes to the bot's input, and returns whether all of `text` went in by the deadline.
+pub fn Bot.send(self, text: Str, deadline: MonotonicTime) -> Bool {
+  if Exec.has_ended(@child) { return false }
+  input = Exec.stream(@child, :input) else panic("its input was reserved")
+  tasks.limit_waits(deadline - Clock.monotonic(), () => Net.write(input, text)) is :sent
+}
+
+// Signals the bot, and returns whether that worked. Its helpers are left out, since a signal that
+// they don't expect would end them.
+pub fn Bot.signal(self, kind: unix.SignalKind) -> Bool {
+  not Exec.has_ended(@child) and Exec.signal(@child, kind, group: false) is :done
+}
+
 pub table Ending | description: Str {
-  stopped        | "The bot was stopped."
-  killed         | "The bot didn't stop in time, and was killed."
-  unstoppable    | "The bot was sent SIGKILL, but wasn't seen to end."
-  exited         | "The bot had already exited."
+  stopped        | "It was stopped."
+  killed         | "It didn't stop in time, and was killed."
+  unstoppable    | "It was sent SIGKILL, but wasn't seen to end."
+  exited         | "It ended by itself."
 }
 
 // Sends SIGTERM, and SIGKILL after `grace`, even if the task is canceled.

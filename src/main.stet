@@ -6,6 +6,7 @@ import ./bot { Bot }
 import ./monitor { Monitor }
 import ./options { Options }
 import ./report
+import ./saving
 import ./watch { Verdict }
 
 const wandering_code: u8 = 123
@@ -18,12 +19,23 @@ const not_found_code: u8 = 127
 const closed_pipe_code: u8 = 141
 
 fn run(options: Options) -> u8 {
-  var running = Bot.start(options.command.setting(), options.arguments.texts()) catch failure {
+  // The bot is only interrupted for a verdict on its latest output.
+  claim before intervene(_, verdict, _, _) {
+    last Monitor.feed returned latest and identical(latest, some(verdict))
+  }
+
+  plan = options.save_plan()
+  reserves_input = plan.request is :lines(_)
+  var running = Bot.start(
+    options.command.setting(),
+    options.arguments.texts(),
+    reserves_input,
+  ) catch failure {
     return report_start_failure(options.command.text(), failure)
   }
 
   exit_code = match await_verdict(edit running, options.monitor()) {
-    some(verdict) => intervene(edit running, verdict, options)
+    some(verdict) => intervene(edit running, verdict, plan, options.grace)
     none => see_out(edit running, options.grace)
   }
 
@@ -39,11 +51,14 @@ fn await_verdict(edit running: Bot, take monitor: Monitor) -> Verdict? {
   none
 }
 
-fn intervene(edit running: Bot, verdict: Verdict, options: Options) -> u8 {
-  ending = running.stop(options.grace)
+fn intervene(edit running: Bot, verdict: Verdict, plan: saving.Plan, grace: Duration) -> u8 {
+  claim before Bot.stop(_, _) { saving.ask returned _ }
+
+  outcome = saving.ask(edit running, plan)
+  ending = running.stop(grace)
 
   // This comes last, so that none of the bot's output scrolls it away.
-  io.print_error("\n{report.describe(verdict)}\n{ending.description}")
+  io.print_error("\n{report.describe(verdict)}\n{outcome.description()} {ending.description}")
   match verdict.finding {
     :exact(_) => exact_loop_code
     :wandering(_) => wandering_code

@@ -82,7 +82,7 @@ test "an exact loop is shown with its way in" {
                 [<time>] turn <n>: Hall
                 [<time>] turn <n>: Attic
 
-      The bot was stopped.
+      The bot was asked to save. To check that it does, use --saved. It was stopped.
 
       """
   })
@@ -114,7 +114,7 @@ test "wandering is shown with its most visited states" {
             1x  d
                 (and 2 more)
 
-      The bot was stopped.
+      The bot was asked to save. To check that it does, use --saved. It was stopped.
 
       """
   })
@@ -145,9 +145,72 @@ test "a rising score is progress even when numbers are stripped, and a regained 
 }
 
 test "a wrong command line starts nothing" {
-  arguments =
-    each("", "--repeats 1 bot", "--wander 0 bot", "--progress lamp bot", "--patience=-1s bot")
+  arguments = each(
+    "",
+    "--repeats 1 bot",
+    "--wander 0 bot",
+    "--progress lamp bot",
+    "--patience=-1s bot",
+    "--save-line s --save-signal usr1 bot",
+  )
   with_bot(Script {}, () => {
     expect run_command(arguments).exit_code == 2 and Exec.calls.is_empty()
+  })
+}
+
+const at_once = "--repeats 2 --patience 0s"
+
+// A bot that loops, waits to be asked to save, and then takes these steps.
+fn asked_to_save(steps: [ScriptStep]) -> Script {
+  opening: List<ScriptStep> = [:stdout("Hall\nHall\nSaved\n"), :read_until("save\n")]
+  Script { steps: opening + steps }
+}
+
+test "the bot is stopped when it confirms the save, and no sooner" {
+  confirming =
+    asked_to_save([:sleep(8s), :stdout("Game Sa"), :sleep(1s), :stdout("ved"), :sleep(24h)])
+  with_bot(confirming, () => {
+    process = start_command("{at_once} --saved Saved --save-wait 1h bot")
+    expect process.wait_for_exit(8.5s) is none and Exec.signals.is_empty()
+    expect process.wait_for_exit(1s) == 124
+    expect process.stdout().ends_with("Game Saved")
+    expect process.stderr().ends_with("and confirmed that it had. It was stopped.\n")
+  })
+}
+
+test "a save that isn't confirmed gets the whole wait, and is reported" {
+  with_bot(Script { ..asked_to_save([:sleep(24h)]), ignores_signals: true }, () => {
+    process = start_command("{at_once} --saved Saved bot")
+    expect process.wait_for_exit(9s) is none and Exec.signals.is_empty()
+    expect process.wait_for_exit(5s) is none and Exec.signals == [:term]
+    expect process.wait_for_exit(2s) == 124
+    expect process.stderr()
+      .ends_with("DID NOT CONFIRM it. It didn't stop in time, and was killed.\n")
+  })
+}
+
+test "a bot may exit when it's asked to save" {
+  with_bot(Script { ..asked_to_save([:sleep(1s)]), code: 9 }, () => {
+    result = run_command("{at_once} --save-line look --save-line save bot")
+    expect result.exit_code == 124 and Exec.signals.is_empty()
+    expect result.stderr.ends_with("with code 9 without confirming it. It ended by itself.\n")
+    expect Exec.stdin_of(0) == "look\nsave\n"
+  })
+}
+
+test "the request can be a signal" {
+  with_bot(Script { ..playing(["Hall", "Hall"]), ignores_signals: true }, () => {
+    expect run_command("{at_once} --save-signal usr1 bot").exit_code == 124
+    expect Exec.signals.starts_with([:usr1, :term])
+  })
+}
+
+test "Ctrl-C during the save still leaves the report" {
+  with_bot(asked_to_save([:sleep(24h)]), () => {
+    process = start_command("{at_once} bot")
+    expect process.wait_for_exit(2s) is none
+    process.signal(:int)
+    expect process.wait_for_exit(2s) == 130
+    expect process.stderr().contains("exact loop of 1 line,") and Exec.signals == [:term]
   })
 }

@@ -1,7 +1,9 @@
 // The command line. The comments on Options are its --help.
 import cli
+import unix
 import ./monitor { Monitor }
 import ./progress
+import ./saving
 import ./stamps
 import ./watch
 
@@ -16,16 +18,24 @@ pub data Options {
   longest_loop: Count = 200,         // most lines in one lap of an exact loop
   memory: Count = 10_000,            // how many lines back a familiar one may have been seen
   context: Size = 10,                // lines to show of the way in
+  save_line: List<Text>,             // a line of input that makes the bot save (default 'save')
+  save_signal: SaveSignal?,          // ask it to save by this signal instead
+  saved: Label?,                     // what the bot prints once it has saved
+  save_wait: Timeout = 10s,          // time that it gets to save
   grace: Wait = 5s,                  // time between SIGTERM and SIGKILL
   command: cli.Setting,
   arguments: cli.Rest,
-}
+} where save_line.is_empty() or save_signal is none, "give --save-line or --save-signal, not both"
 
 pub Options is cli.Cli {
   progress as "--progress PATTERN"
   strip as "--strip"
   counter as "--counter WORD"
   patience as "--patience TIME"
+  save_line as "--save-line TEXT"
+  save_signal as "--save-signal"
+  saved as "--saved TEXT"
+  save_wait as "--save-wait TIME"
   grace as "--grace TIME"
   command as "COMMAND"
   arguments as "ARGUMENT"
@@ -33,7 +43,26 @@ pub Options is cli.Cli {
 
 pub type Count = Size where it >= 1
 pub type Wait = Duration where it >= 0s, "can't be negative"
+pub type Timeout = Duration where it > 0s, "has to be more than 0s"
 pub type Label = Text where not it.is_blank(), "can't be blank"
+
+pub table SaveSignal | kind: unix.SignalKind {
+  usr1               | :usr1
+  usr2               | :usr2
+  hup                | :hup
+  int                | :int
+  term               | :term
+}
+
+pub fn Options.save_plan(self) -> saving.Plan {
+  request: saving.Request = match @save_signal {
+    some(signal) => :signal(signal.kind)
+    none => :lines(if @save_line.is_empty() { ["save"] } else { @save_line })
+  }
+
+  // Lines lose their trailing spaces, so the text that's looked for in them has to as well.
+  saving.Plan { request, confirmation: @saved.map(text => copy text.trim_end()), wait: @save_wait }
+}
 
 pub fn Options.monitor(self) -> Monitor {
   rules = watch.Rules {

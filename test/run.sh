@@ -63,3 +63,41 @@ code=0
 "$PROGRAM" echo Hall > /dev/full 2> err || code=$?
 [ $code = 125 ] || fail "a full disk gave exit code $code"
 expect_text err 'output was lost'
+
+echo 'A bot that buffers its output and never pauses is asked to save, and then stopped.'
+cat > bot.py <<'PYTHON'
+import itertools, os, select, signal, sys, time
+
+def save(*_):
+    time.sleep(0.3)
+    with open("game", "w") as game:
+        game.write("saved")
+    os.write(1, b"\x1b[32mGame\x1b[0m saved\n")
+
+signal.signal(signal.SIGUSR1, save)
+signal.signal(signal.SIGTERM, lambda *_: (os.write(1, b"z" * 200000 + b"Goodbye\n"), os._exit(0)))
+for turn in itertools.count():
+    print(f"{time.time():.3f} turn {turn}: {['Hall', 'Attic', 'Cellar'][turn % 3]}")
+    if select.select([0], [], [], 0)[0] and sys.stdin.readline() == "save\n":
+        save()
+PYTHON
+for request in --save-line=save --save-signal=usr1; do
+  rm -f game
+  expect_exit 124 --patience 200ms --saved 'Game saved' --save-wait 30s --grace 30s $request \
+    python3 bot.py < /dev/null
+  expect_text game saved
+  expect_text out Goodbye
+  expect_text err 'exact loop of 3 lines'
+  expect_text err 'confirmed that it had. It was stopped.'
+done
+
+echo 'With --save-signal, the bot reads the standard input.'
+echo north | expect_exit 0 --save-signal usr1 cat
+expect_text out north
+
+echo 'A bot that closed its input and ignores SIGTERM is killed, with its helper.'
+expect_exit 124 --patience 0s --grace 200ms sh -c \
+  'exec <&-; trap "" TERM; echo $$ > bot; setsid sleep 100 & echo $! > helper; exec yes'
+expect_text err "COULD NOT BE ASKED to save. It didn't stop in time, and was killed."
+is_gone bot
+is_gone helper

@@ -1,0 +1,50 @@
+// Asks the bot for a saved game, and gives it time to make one.
+import unix
+import ./bot { Bot }
+import ./lines
+
+// How the bot is asked: by lines on its standard input, or by a signal.
+pub type Request = lines(List<Text>) | signal(unix.SignalKind)
+
+// `confirmation` is text that the bot prints once it has saved.
+pub data Plan { request: Request, confirmation: Text?, wait: Duration }
+
+// `unchecked` means that there was no confirmation to look for.
+pub type Outcome = confirmed | unconfirmed | unchecked | undelivered | exited(u8)
+
+pub fn ask(edit running: Bot, plan: Plan) -> Outcome {
+  deadline = Clock.monotonic() + plan.wait
+  is_delivered = match plan.request {
+    :lines(texts) => running.send(texts.join("\n") + "\n", deadline)
+    :signal(kind) => running.signal(kind)
+  }
+
+  if not is_delivered { return :undelivered }
+  if plan.confirmation is some(text) and await_text(edit running, text, deadline) {
+    return :confirmed
+  }
+
+  if running.wait_for_exit(deadline) is some(code) { return :exited(code) }
+  if plan.confirmation is none { :unchecked } else { :unconfirmed }
+}
+
+fn await_text(edit running: Bot, text: Str, deadline: MonotonicTime) -> Bool {
+  // This starts afresh, so that nothing which was read before the request can confirm it.
+  var splitter = lines.Splitter.new()
+  while running.relay(deadline) is some(chunk) {
+    if splitter.feed(chunk).any(line => line.text.contains(text)) { return true }
+    if splitter.unfinished().contains(text) { return true }
+  }
+
+  false
+}
+
+pub fn Outcome.description(self) -> Text {
+  match self {
+    :confirmed => "The bot was asked to save, and confirmed that it had."
+    :unconfirmed => "The bot was asked to save, but DID NOT CONFIRM it."
+    :unchecked => "The bot was asked to save. To check that it does, use --saved."
+    :undelivered => "The bot COULD NOT BE ASKED to save."
+    :exited(code) => "The bot was asked to save, and exited with code {code} without confirming it."
+  }
+}
