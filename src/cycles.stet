@@ -70,6 +70,16 @@ pub fn Tracker.completed_loops(self) -> List<Loop> {
     ends_with_laps(@history, found.cycle, found.laps) and not has_shorter_unit(found.cycle)
   }
 
+  // None is missed.
+  claim every period in 1..=@longest {
+    every count in period..@history.size {
+      if is_longest_echo(@history, period, count) and count % period == 0 {
+        has_shorter_unit(@history[@history.size - period..])
+          or any found in result { found.cycle.size == period }
+      }
+    }
+  }
+
   var loops = List<Loop>()
   for back, run in @runs {
     period = back + 1
