@@ -41,7 +41,7 @@ pub Options is cli.Cli {
   arguments as "ARGUMENT"
 }
 
-pub type Count = Size where it >= 1
+pub type Count = Int where 1 <= it <= 1 << 56  // As a Size, its help would give two minimums.
 pub type Wait = Duration where it >= 0s, "can't be negative"
 pub type Timeout = Duration where it > 0s, "has to be more than 0s"
 pub type Label = Text where not it.is_blank(), "can't be blank"

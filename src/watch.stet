@@ -5,7 +5,7 @@ import ./familiar
 import ./lines { Line }
 import ./progress { Item }
 
-pub type Repeats = Size where it >= 2
+pub type Repeats = Int where 2 <= it <= 1 << 56
 
 pub data Rules {
   repeats: Repeats,             // How many laps an exact loop is allowed.
