@@ -18,3 +18,22 @@
 5. My bot is never stopped for being quiet.
 6. A bot that's going in circles is asked to save before it's stopped, and none of its processes
    is left running.
+
+## Other rules that a user would notice
+- The bot's output and errors go to one terminal, so that it prints each line at once. Both come
+  out on standard output, byte for byte.
+- A blank line counts as silence. A carriage return ends a line, and a line of over 16 KiB is judged
+  in pieces of that size. Line numbers count line feeds, so they match a log of the output.
+- A verdict comes only with a line, and for an exact loop only at the end of a lap. Patience runs on
+  through a silence, so a bot that comes back from one still in the same loop may be stopped then.
+- Wandering isn't reported while the output ends with three laps of an exact loop.
+- An unfamiliar line ends the wandering. New progress doesn't make familiar lines unfamiliar.
+- A pattern matches anywhere in a line. The item runs to the first match of the text after the
+  braces, or else to the end of the line. `--progress` replaces the default pattern.
+- An item's name loses its timestamps and counters, so `PROGRESS: step 5` and `PROGRESS: step 6` are
+  one item. `--progress 'step {step}'` tells them apart. `--strip numbers` doesn't apply to items.
+- Once the bot has been asked to save, it's stopped even if it then makes progress or doesn't
+  confirm the save. Any output that's read after the request can confirm it.
+- `--save-signal` goes to the command alone, so a script that starts the bot should `exec` it.
+- SIGINT, SIGTERM, SIGHUP or lost output stops the bot in the usual way, but with no request to save.
+- When the bot exits by itself, any process that it left behind is killed.
