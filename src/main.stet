@@ -20,6 +20,7 @@ const closed_pipe_code: u8 = 141
 
 fn run(options: Options) -> u8 {
   // The bot is only interrupted for a verdict on its latest output.
+  claim before saving.ask(_, _) { last Monitor.feed returned some(_) }
   claim before intervene(_, verdict, _, _) {
     last Monitor.feed returned latest and identical(latest, some(verdict))
   }
