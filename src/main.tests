@@ -1,5 +1,6 @@
 // These tests run the real main on a simulated machine, with a scripted bot.
 import exec { Script, ScriptStep }
+import unix
 import server/scenarios { CommandResult, run_command, start_command }
 
 with scenarios
@@ -30,13 +31,15 @@ test "a bot that can't be started is reported" {
   })
 }
 
-test "a signal stops the bot, by force if need be" {
+test "a signal stops the bot with no request to save, by force if need be" {
   is_stubborn = each(false, true)
+  (signal, exit_code) = each((unix.SignalKind.int, 130), (:term, 143), (:hup, 129))
   with_bot(Script { steps: [:sleep(24h)], ignores_signals: is_stubborn }, () => {
     process = start_command("bot")
     expect process.wait_for_exit(1m) is none
-    process.signal(:int)
-    expect process.wait_for_exit(1m) == 130
+    process.signal(signal)
+    expect process.wait_for_exit(1m) == exit_code
+    expect Exec.stdin_of(0) == ""
     expect Exec.signals.first() == :term and Exec.signals.has(:kill) == is_stubborn
   })
 }
@@ -136,6 +139,51 @@ test "numbered rooms are different, unless the user says otherwise" {
   })
 }
 
+// Runs the bot until it's stopped or ends, and returns the first line of the report.
+fn headline(options: Str) -> Text {
+  process = start_command("{options} bot")
+  expect process.wait_for_exit(25h) is not none
+  process.stderr().trim().lines().first() else "no report"
+}
+
+test "--strip times ignores the clock, but not a counter" {
+  with_bot(playing(List.filled_by(60, at => "03:00:{at.zero_pad(2)} turn {at % 2}")), () => {
+    expect headline("--patience 0s")
+      == "circles: exact loop of 1 line, repeated 20 times (lines 1 to 20)"
+    expect headline("--patience 0s --strip times")
+      == "circles: exact loop of 2 lines, repeated 20 times (lines 1 to 40)"
+  })
+}
+
+test "--strip times leaves the counter in an item's name too" {
+  with_bot(playing(List.filled_by(60, at => "PROGRESS: step {at}")), () => {
+    expect headline("--patience 0s")
+      == "circles: exact loop of 1 line, repeated 20 times (lines 2 to 21)"
+    expect headline("--patience 0s --strip times") == "no report"
+  })
+}
+
+test "--longest-loop is the most lines in an exact loop, and a longer one is wandering" {
+  with_bot(playing(words("Hall Attic Cellar Stairs ".repeat(9))), () => {
+    allowances = "--repeats 3 --wander 15 --patience 0s"
+    expect headline("{allowances} --longest-loop 4")
+      == "circles: exact loop of 4 lines, repeated 3 times (lines 1 to 12)"
+    expect headline("{allowances} --longest-loop 3")
+      == "circles: wandering among 4 familiar states (lines 5 to 19)"
+  })
+}
+
+test "--memory is how far back a familiar line may be, and doesn't limit an exact loop" {
+  with_bot(playing(words("Hall Attic Cellar Stairs ".repeat(9))), () => {
+    allowances = "--repeats 3 --wander 15 --patience 0s"
+    expect headline("{allowances} --longest-loop 2 --memory 4")
+      == "circles: wandering among 4 familiar states (lines 5 to 19)"
+    expect headline("{allowances} --longest-loop 2 --memory 3") == "no report"
+    expect headline("{allowances} --memory 3")
+      == "circles: exact loop of 4 lines, repeated 3 times (lines 1 to 12)"
+  })
+}
+
 test "a rising score is progress even when numbers are stripped, and a regained one isn't" {
   (scores, expected) = each((99, 0), (3, 124))
   with_bot(playing(List.filled_by(60, at => "score={at % scores}")), () => {
@@ -149,6 +197,9 @@ test "a wrong command line starts nothing" {
     "",
     "--repeats 1 bot",
     "--wander 0 bot",
+    "--memory 0 bot",
+    "--longest-loop 0 bot",
+    "--strip colors bot",
     "--progress lamp bot",
     "--patience=-1s bot",
     "--save-line s --save-signal usr1 bot",
