@@ -37,14 +37,31 @@ expect_exit 137 sh -c 'kill -9 $$'
 echo 'A bot that closes its output is still waited for.'
 expect_exit 5 sh -c 'exec > /dev/null 2>&1; sleep 0.3; exit 5'
 
+echo 'What a bot leaves running when it exits by itself is killed.'
+cat > leaver.sh <<'SH'
+trap '' HUP TERM  # The helpers inherit this, so closing their terminal doesn't end them.
+sleep 100 & echo $! > in_group
+setsid sleep 100 & echo $! > own_session
+(setsid sleep 100 > /dev/null 2>&1 & echo $! > orphan)
+sleep 0.3
+kill -0 $(cat in_group own_session orphan) && exit "$1"
+exit 99
+SH
+for own_code in 0 4; do
+  expect_exit $own_code sh leaver.sh $own_code
+  for helper in in_group own_session orphan; do
+    is_gone $helper || fail "the helper $helper is still running"
+  done
+done
+
 echo 'A bot that cannot be started is reported.'
 expect_exit 127 ./missing
 expect_exit 126 ./noise
 
 echo 'A signal ends the bot, and a helper that has left its session.'
-for signal in TERM KILL; do
+for signal in TERM HUP KILL; do
   rm -f helper
-  "$PROGRAM" --grace 200ms sh -c \
+  env --default-signal=HUP "$PROGRAM" --grace 200ms sh -c \
     'echo $$ > bot; setsid sh -c "echo \$\$ > helper; exec sleep 100" & exec sleep 100' > out 2> err &
   wrapper=$!
   eventually test -s helper
@@ -55,6 +72,16 @@ for signal in TERM KILL; do
   eventually is_gone bot
   eventually is_gone helper
 done
+
+echo 'Under nohup, a hangup leaves the bot playing.'
+nohup "$PROGRAM" sh -c \
+  'echo Hall; until [ -e hung_up ]; do sleep 0.1; done; sleep 0.3; echo Attic' > night 2> err &
+wrapper=$!
+eventually test -s night
+kill -s HUP $wrapper
+touch hung_up
+wait $wrapper || fail "SIGHUP under nohup gave exit code $?"
+expect_text night Attic
 
 echo 'A closed pipe ends the bot, and a full disk is reported.'
 timeout 60 "$PROGRAM" sh -c 'echo $$ > bot; exec seq 1000000000' | head -n 1 > out
@@ -94,6 +121,35 @@ done
 echo 'With --save-signal, the bot reads the standard input.'
 echo north | expect_exit 0 --save-signal usr1 cat
 expect_text out north
+
+echo 'The --save-signal spares the helpers, which the bot may need for its save.'
+cat > helped.py <<'PYTHON'
+import signal, subprocess, sys
+
+# The helper is in the bot's process group, and any of the signals would end it.
+helper = subprocess.Popen(["cat"], stdin=subprocess.PIPE, stdout=subprocess.PIPE, text=True)
+with open("helper", "w") as file:
+    print(helper.pid, file=file)
+
+def say_through_helper(text):
+    print(text, file=helper.stdin, flush=True)
+    print(helper.stdout.readline(), end="")
+
+request = {signal.Signals["SIG" + sys.argv[1].upper()]}
+signal.pthread_sigmask(signal.SIG_BLOCK, request)
+say_through_helper("Hall")
+say_through_helper("Hall")
+signal.sigwait(request)
+signal.pthread_sigmask(signal.SIG_UNBLOCK, request)
+say_through_helper("Game saved")
+signal.pause()
+PYTHON
+for signal in usr1 usr2 hup int term; do
+  expect_exit 124 --repeats 2 --patience 0s --save-signal $signal --saved 'Game saved' \
+    env --default-signal python3 helped.py $signal < /dev/null
+  expect_text err 'confirmed that it had. It was stopped.'
+  is_gone helper || fail "the helper outlived the stop, with --save-signal $signal"
+done
 
 echo 'A bot that closed its input and ignores SIGTERM is killed, with its helper.'
 expect_exit 124 --patience 0s --grace 200ms sh -c \
