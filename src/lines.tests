@@ -24,6 +24,22 @@ test "an endless line is taken in pieces" {
   expect split("{piece}{piece}..\n") == ["1 {piece}", "1 {piece}", "1 .."]
 }
 
+test "an endless line of only colors has no text, wherever a piece would end" {
+  expect split("\u{1b}[31m".repeat(piece_bytes) + "\nHall\n") == ["2 Hall"]
+}
+
+test "an escape byte ends a sequence that was left unfinished" {
+  expect split("\u{1b}[3\u{1b}[mHall\u{1b}\u{1b}[m\n") == ["1 Hall"]
+}
+
+test "a chunk may end inside a color or a title" {
+  output = "\u{1b}]0;turn 1\u{1b}\\\u{1b}[1;31mHall\u{1b}(B\n"
+  cut = each(0..=output.size)
+  var splitter = Splitter.new()
+  expect splitter.feed(output[..cut]) + splitter.feed(output[cut..])
+    == [Line { number: 1, text: "Hall" }]
+}
+
 test "it doesn't matter where a chunk ends" (first: List<u8>, second: List<u8>) {
   var whole = Splitter.new(), parts = Splitter.new()
   expect whole.feed(first + second) == parts.feed(first) + parts.feed(second)
