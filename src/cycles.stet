@@ -67,7 +67,9 @@ pub fn Tracker.push(edit self, line: Str) {
 // two laps. Laps are counted from where the loop was entered, so that's where its cycle begins.
 pub fn Tracker.completed_loops(self) -> List<Loop> {
   claim every found in result {
-    ends_with_laps(@history, found.cycle, found.laps) and not has_shorter_unit(found.cycle)
+    found.cycle.size <= @longest
+      and ends_with_laps(@history, found.cycle, found.laps)
+      and not has_shorter_unit(found.cycle)
   }
 
   // None is missed.

@@ -1,8 +1,9 @@
 // Takes a bot's output from raw bytes to a verdict.
+import ./journal { Observation }
 import ./lines
 import ./progress { Pattern }
 import ./stamps { Stripper }
-import ./watch { Observation, Verdict, Watch }
+import ./watch { Verdict, Watch }
 
 pub type Monitor {
   splitter: lines.Splitter,
@@ -36,7 +37,9 @@ pub fn Monitor.feed(edit self, chunk: [u8], now: MonotonicTime) -> Verdict? {
   for line in @splitter.feed(chunk) {
     state = @line_stripper.strip_line(line.text)
     items = @patterns.flat_map(pattern => pattern.items_in(line.text, @item_stripper))
-    if @watch.observe(Observation { line, state, items }, now) is some(verdict) { return verdict }
+    if @watch.observe(Observation { line, state, items, time: now }) is some(verdict) {
+      return verdict
+    }
   }
 
   none

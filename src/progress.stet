@@ -73,6 +73,7 @@ pub fn Collection.new() -> Collection { Collection {} }
 // Adds the items, and returns the last of them that was new.
 pub fn Collection.add(edit self, gained: [Item]) -> Item? {
   claim (result is none) == every item in gained { (old @items).has(item) }
+  claim if result is some(item) { gained.has(item) and not (old @items).has(item) }
   claim every item: Item {
     @items.has(item) == ((old @items).has(item) or gained.has(item))
   }

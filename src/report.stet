@@ -1,5 +1,6 @@
 // Words a verdict for the person who reads it in the morning.
 import printf
+import ./journal { Entry, Gain }
 import ./watch { Verdict }
 
 const most_states_shown = 10
@@ -20,13 +21,13 @@ pub fn describe(verdict: Verdict) -> Text {
   "circles: {headline} ({span})\n{last_progress(verdict.last_gain)}\n{way_in(verdict.entry)}\n{details}"
 }
 
-fn last_progress(last_gain: watch.Gain?) -> Text {
+fn last_progress(last_gain: Gain?) -> Text {
   gain = last_gain else return "It never declared any progress.\n"
   name = printable(gain.item.name)
   "Its last new progress was {gain.item.kind} \"{name}\", at line {gain.line_number}.\n"
 }
 
-fn way_in(entry: watch.Entry) -> Text {
+fn way_in(entry: Entry) -> Text {
   var text = "How it got there:\n"
   for line in entry.lead_in { text += row("{line.number}", line.text) }
   text + row("{entry.line_number}", "(the repetition begins)")

@@ -1,4 +1,6 @@
 import random
+import ./lines { Line }
+import ./progress { Item }
 
 const strict = Rules {
   repeats: 3,
@@ -18,8 +20,9 @@ fn judge(letters: Str, rules: Rules = strict) -> Text {
     text = "{Char(byte)}"
     var items = List<Item>()
     if byte is 'A'..='Z' { items.push(Item { kind: "item", name: text }) }
-    seen = Observation { line: Line { number: at + 1, text }, state: text, items }
-    if watch.observe(seen, start + 1s * at) is some(verdict) { return summary(verdict) }
+    line = Line { number: at + 1, text }
+    seen = Observation { line, state: text, items, time: start + 1s * at }
+    if watch.observe(seen) is some(verdict) { return summary(verdict) }
   }
 
   "no verdict"
