@@ -7,7 +7,7 @@ import ./monitor { Monitor }
 import ./options { Options }
 import ./report
 import ./saving
-import ./watch { Verdict }
+import ./verdicts { Verdict }
 
 const wandering_code: u8 = 123
 const exact_loop_code: u8 = 124

@@ -3,7 +3,8 @@ import ./journal { Observation }
 import ./lines
 import ./progress { Pattern }
 import ./stamps { Stripper }
-import ./watch { Verdict, Watch }
+import ./verdicts { Rules, Verdict }
+import ./watch { Watch }
 
 pub type Monitor {
   splitter: lines.Splitter,
@@ -14,7 +15,7 @@ pub type Monitor {
 }
 
 pub fn Monitor.new(
-  rules: watch.Rules,
+  rules: Rules,
   level: stamps.Level,
   counter_labels: [Text],
   patterns: [Pattern],

@@ -5,14 +5,14 @@ import ./monitor { Monitor }
 import ./progress
 import ./saving
 import ./stamps
-import ./watch
+import ./verdicts { Count }
 
 // Runs COMMAND, and stops it if its output shows that it's going in circles.
 pub data Options {
   progress: List<progress.Pattern>,  // how a line declares progress (default 'PROGRESS: {item}')
   strip: stamps.Level = :counters,   // what to ignore when lines are compared
   counter: List<Label>,              // a word that comes before a counter, as "turn" does
-  repeats: watch.Repeats = 20,       // laps allowed to an exact loop
+  repeats: verdicts.Repeats = 20,    // laps allowed to an exact loop
   wander: Count = 2000,              // familiar lines allowed in a row
   patience: Wait = 30s,              // time to get out, once either allowance is used up
   longest_loop: Count = 200,         // most lines in one lap of an exact loop
@@ -41,7 +41,6 @@ pub Options is cli.Cli {
   arguments as "ARGUMENT"
 }
 
-pub type Count = Int where 1 <= it <= 1 << 56  // As a Size, its help would give two minimums.
 pub type Wait = Duration where it >= 0s, "can't be negative"
 pub type Timeout = Duration where it > 0s, "has to be more than 0s"
 pub type Label = Text where not it.is_blank(), "can't be blank"
@@ -65,7 +64,7 @@ pub fn Options.save_plan(self) -> saving.Plan {
 }
 
 pub fn Options.monitor(self) -> Monitor {
-  rules = watch.Rules {
+  rules = verdicts.Rules {
     repeats: @repeats,
     longest_loop: @longest_loop,
     wander: @wander,

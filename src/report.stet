@@ -1,7 +1,7 @@
 // Words a verdict for the person who reads it in the morning.
 import printf
 import ./journal { Entry, Gain }
-import ./watch { Verdict }
+import ./verdicts { Verdict }
 
 const most_states_shown = 10
 

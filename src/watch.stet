@@ -1,41 +1,14 @@
 // Decides when a bot has gone in circles for too long. A verdict only ever comes with a line of
 // output, so silence can't cause one.
 import ./cycles
-import ./journal { Entry, Gain, Journal, Observation }
-
-pub type Repeats = Int where 2 <= it <= 1 << 56
-
-pub data Rules {
-  repeats: Repeats,             // How many laps an exact loop is allowed.
-  longest_loop: cycles.Period,  // The most lines that one lap can have.
-  wander: Size,                 // How many familiar lines in a row are allowed.
-  memory: Size,                 // How many lines back a familiar one may have been seen.
-  patience: Duration,           // How long the bot has to get out, once it has used up either.
-  context: Size,                // How many lines to keep of the way in.
-}
-
-// A run of `line_count` familiar lines, and how often it was in each state.
-pub data Wandering { line_count: Size, visits: Map<Text, Int> }
-
-pub type Finding = exact(cycles.Loop) | wandering(Wandering)
-
-// `line_number` is that of the line that used up the allowance.
-pub data Verdict { finding: Finding, entry: Entry, line_number: Int, last_gain: Gain? }
-
-// The states of all the lines since the last new progress.
-pub spec fn since_progress(log: [Observation]) -> [Text] {
-  claim result.size <= log.size
-  claim every at, state in result { state == log[log.size - result.size + at].state }
-
-  seen = log.last() else return []
-  earlier = log[..log.size - 1]
-  if journal.is_progress(earlier, seen) { [] } else { since_progress(earlier) + [seen.state] }
-}
+import ./journal { Entry, Journal, Observation }
+import ./verdicts { Finding, Rules, Verdict, Wandering, familiar_run, since_progress }
 
 pub type Watch { pub readonly rules: Rules, past: Journal, stretch: Stretch }
   claim is_kept_by(@past, @rules)
   claim @stretch.tracker.longest == @rules.longest_loop
   claim @stretch.tracker.history == since_progress(@past.log)
+  claim is_streak_of(@stretch.streak, @past.log, @rules)
 
 spec fn is_kept_by(past: Journal, rules: Rules) -> Bool {
   past.memory.span == rules.memory
@@ -55,6 +28,26 @@ type Streak { suspect: Suspect, wandering: Wandering = Wandering { line_count: 0
 
 // Some repetition that's under way. It's overdue once it has printed all that it's allowed to.
 type Suspect { entry: Entry, overdue_since: MonotonicTime? = none }
+
+spec fn is_streak_of(streak: Streak?, log: [Observation], rules: Rules) -> Bool {
+  run = familiar_run(log, rules.memory)
+  Streak { suspect, wandering } = streak else return run.size == 0
+  run.size > 0
+    and verdicts.is_tally(wandering, run)
+    and suspect.began_at(log, log.size - run.size, rules.wander, rules.context)
+}
+
+// Whether this is the suspect for lines that began at `log[first]`, with an allowance of lines.
+spec fn Suspect.began_at(
+  self,
+  log: [Observation],
+  first: Int,
+  allowance: Int,
+  context: Int,
+) -> Bool {
+  journal.is_way_in(@entry, log, first, context)
+    and @overdue_since == verdicts.used_up_at(log, first, allowance)
+}
 
 pub fn Watch.new(rules: Rules) -> Watch {
   // The journal has to look back past the first two laps of any loop.
@@ -93,6 +86,12 @@ pub fn Watch.observe(edit self, seen: Observation) -> Verdict? {
       and not cycles.has_shorter_unit(found.cycle)
   }
 
+  // Reported wandering really happened, and began where it's said to.
+  claim if result is some(verdict) and verdict.finding is :wandering(found) {
+    verdicts.is_true_wandering(found, @log(), @rules)
+      and journal.is_way_in(verdict.entry, @log(), @log().size - found.line_count, @rules.context)
+  }
+
   novelty = @past.record(seen)
   if novelty is :progress {
     @stretch = Stretch.new(@rules)
@@ -100,9 +99,14 @@ pub fn Watch.observe(edit self, seen: Observation) -> Verdict? {
   }
 
   @stretch.tracker.push(seen.state)
-  if novelty is :familiar { @stretch.extend_streak(seen, @past) } else { @stretch.streak = none }
-  (finding, entry) = try (@stretch.outlasting_loop(seen.time, @past, @rules)
-    else @stretch.outlasting_streak(seen.time, @rules))
+  if novelty is :familiar {
+    extend_streak(edit @stretch.streak, seen, @past, @rules)
+  } else {
+    @stretch.streak = none
+  }
+
+  (finding, entry) =
+    try (@stretch.outlasting_loop(seen.time, @past, @rules) else @outlasting_streak(seen.time))
   Verdict { finding, entry, line_number: seen.line.number, last_gain: @past.last_gain }
 }
 
@@ -123,7 +127,8 @@ fn Stretch.outlasting_loop(
     }
 
     edit suspect = @suspects.get(period) else panic("every loop has a second lap")
-    if found.laps >= rules.repeats and suspect.stays_overdue(now, rules.patience) {
+    if found.laps == rules.repeats { suspect.overdue_since = now }
+    if found.laps >= rules.repeats and suspect.is_out_of_time(now, rules.patience) {
       return (:exact(found), suspect.entry)
     }
   }
@@ -131,30 +136,34 @@ fn Stretch.outlasting_loop(
   none
 }
 
-fn Stretch.extend_streak(edit self, seen: Observation, past: Journal) {
-  proved require past.reach >= 1 and past.log.size >= 1
+// Adds `seen`, which is a familiar line and the latest in the journal.
+fn extend_streak(edit latest: Streak?, seen: Observation, past: Journal, rules: Rules) {
+  proved require is_kept_by(past, rules)
+    and past.log.size > 0
+    and identical(past.log[past.log.size - 1], seen)
+  proved require is_streak_of(latest, past.log[..past.log.size - 1], rules)
+  proved require familiar_run(past.log, rules.memory)
+    == familiar_run(past.log[..past.log.size - 1], rules.memory) + [seen.state]
+  claim is_streak_of(latest, past.log, rules)
 
-  var streak = @streak.take() else Streak { suspect: Suspect { entry: past.entry_of_last(1) } }
+  var streak = latest.take() else Streak { suspect: Suspect { entry: past.entry_of_last(1) } }
   streak.wandering.line_count += 1
   streak.wandering.visits.increment(seen.state)
-  @streak = streak
+  if streak.wandering.line_count == rules.wander { streak.suspect.overdue_since = seen.time }
+  latest = streak
 }
 
-fn Stretch.outlasting_streak(edit self, now: MonotonicTime, rules: Rules) -> (Finding, Entry)? {
-  edit streak = @streak else return none
-  if streak.wandering.line_count < rules.wander { return none }
-  if not streak.suspect.stays_overdue(now, rules.patience) { return none }
+fn Watch.outlasting_streak(self, now: MonotonicTime) -> (Finding, Entry)? {
+  streak = try @stretch.streak
+  if not streak.suspect.is_out_of_time(now, @rules.patience) { return none }
 
   // The lines of an exact loop are familiar too, but it has an allowance of its own. Two laps
   // wouldn't do here: output that never settles into one loop can end with two laps at every line,
   // and would never be stopped. With three, it can't.
-  if @tracker.has_laps(3) { return none }
+  if @stretch.tracker.has_laps(3) { return none }
   (:wandering(streak.wandering), streak.suspect.entry)
 }
 
-// Notes that the suspect is overdue, and returns whether it has been for `patience`.
-fn Suspect.stays_overdue(edit self, now: MonotonicTime, patience: Duration) -> Bool {
-  since = @overdue_since else now
-  @overdue_since = since
-  now - since >= patience
+fn Suspect.is_out_of_time(self, now: MonotonicTime, patience: Duration) -> Bool {
+  @overdue_since is some(since) and now - since >= patience
 }

@@ -1,0 +1,77 @@
+// What a verdict says, and what makes one true. The spec functions here read only the log of the
+// whole run, and nothing that the watch keeps.
+import ./cycles
+import ./journal { Entry, Gain, Observation }
+
+pub type Repeats = Int where 2 <= it <= 1 << 56
+pub type Count = Int where 1 <= it <= 1 << 56  // As a Size, its help would give two minimums.
+
+pub data Rules {
+  repeats: Repeats,             // How many laps an exact loop is allowed.
+  longest_loop: cycles.Period,  // The most lines that one lap can have.
+  wander: Count,                // How many familiar lines in a row are allowed.
+  memory: Size,                 // How many lines back a familiar one may have been seen.
+  patience: Duration,           // How long the bot has to get out, once it has used up either.
+  context: Size,                // How many lines to keep of the way in.
+}
+
+// A run of `line_count` familiar lines, and how often it was in each state.
+pub data Wandering { line_count: Size, visits: Map<Text, Int> }
+
+pub type Finding = exact(cycles.Loop) | wandering(Wandering)
+
+// `line_number` is that of the line that the verdict came with.
+pub data Verdict { finding: Finding, entry: Entry, line_number: Int, last_gain: Gain? }
+
+// Whether the log ends with just this wandering, and it has outlasted its allowance.
+pub spec fn is_true_wandering(found: Wandering, log: [Observation], rules: Rules) -> Bool {
+  is_tally(found, familiar_run(log, rules.memory))
+    and has_outlasted(log, found.line_count, rules.wander, rules.patience)
+}
+
+pub spec fn is_tally(found: Wandering, states: [Text]) -> Bool {
+  found.line_count == states.size and every state: Text {
+    if found.visits.get(state) is some(visits) {
+      visits == states.count_of(state) and visits > 0
+    } else {
+      states.count_of(state) == 0
+    }
+  }
+}
+
+// Whether the last `line_count` lines used up an allowance of lines, and went on for `patience`.
+pub spec fn has_outlasted(
+  log: [Observation],
+  line_count: Int,
+  allowance: Int,
+  patience: Duration,
+) -> Bool {
+  used_up_at(log, log.size - line_count, allowance) is some(since)
+    and log[log.size - 1].time - since >= patience
+}
+
+// When the lines from `log[first]` on used up an allowance of lines, if they have.
+pub spec fn used_up_at(log: [Observation], first: Int, allowance: Int) -> MonotonicTime? {
+  last = first + allowance - 1
+  if 0 <= last < log.size { log[last].time } else { none }
+}
+
+// The states of all the lines since the last new progress.
+pub spec fn since_progress(log: [Observation]) -> [Text] {
+  claim result.size <= log.size
+  claim every at, state in result { state == log[log.size - result.size + at].state }
+
+  seen = log.last() else return []
+  earlier = log[..log.size - 1]
+  if journal.is_progress(earlier, seen) { [] } else { since_progress(earlier) + [seen.state] }
+}
+
+// The states of all the lines since the last that was unfamiliar or had new progress.
+pub spec fn familiar_run(log: [Observation], memory: Int) -> [Text] {
+  claim result.size <= log.size
+
+  seen = log.last() else return []
+  earlier = log[..log.size - 1]
+  if journal.novelty_of(earlier, seen, memory) is not :familiar { return [] }
+  familiar_run(earlier, memory) + [seen.state]
+}
