@@ -22,6 +22,15 @@ pub spec fn is_longest_echo(lines: [Text], period: Int, count: Int) -> Bool {
   echoes(lines, period, count) and (before < period or lines[before] != lines[before - period])
 }
 
+// How many of the last lines equal the one that came `period` lines before.
+pub spec fn echo_count(lines: [Text], period: Int) -> Int {
+  claim if 1 <= period <= lines.size { is_longest_echo(lines, period, result) } else { result == 0 }
+
+  last = lines.size - 1
+  if not (1 <= period <= last) or lines[last] != lines[last - period] { return 0 }
+  echo_count(lines[..last], period) + 1
+}
+
 // Whether `lines` end with `laps` copies of `cycle`.
 pub spec fn ends_with_laps(lines: [Text], cycle: [Text], laps: Int) -> Bool {
   echoes(lines, cycle.size, (laps - 1) * cycle.size) and lines[lines.size - cycle.size..] == cycle
@@ -34,6 +43,83 @@ pub spec fn has_shorter_unit(cycle: [Text]) -> Bool {
   }
 }
 
+// Whether the last line completes the second or a later lap of a loop of `period` lines.
+pub spec fn completes_lap(lines: [Text], period: Int) -> Bool {
+  run = echo_count(lines, period)
+  run >= period >= 1 and run % period == 0 and not has_shorter_unit(lines[lines.size - period..])
+}
+
+// Whether the last line completes a lap of `found`, which has all of its laps counted.
+pub spec fn is_completed(found: Loop, lines: [Text], longest: Int) -> Bool {
+  period = found.cycle.size
+  period <= longest
+    and ends_with_laps(lines, found.cycle, found.laps)
+    and not has_shorter_unit(found.cycle)
+    and completes_lap(lines, period)
+    and (found.laps - 1) * period == echo_count(lines, period)
+}
+
+// Whether `loops` are all those that the last line completes a lap of, shortest first.
+pub spec fn are_completed(loops: [Loop], lines: [Text], longest: Int) -> Bool {
+  are_real = every found in loops { is_completed(found, lines, longest) }
+  misses_none = every period in 1..=longest {
+    if completes_lap(lines, period) {
+      any found in loops { found.cycle.size == period }
+    }
+  }
+
+  are_in_order = every later in 0..loops.size {
+    every earlier in 0..later { loops[earlier].cycle.size < loops[later].cycle.size }
+  }
+
+  are_real and misses_none and are_in_order
+}
+
+// Whether `lines` end anywhere in a loop of `period` lines that has had two laps.
+pub spec fn is_in_loop(lines: [Text], period: Int) -> Bool {
+  run = echo_count(lines, period)
+  run >= period >= 1 and not has_shorter_unit(lines[lines.size - run - period..lines.size - run])
+}
+
+// The latest lap equals the first, so if one has no shorter unit, nor does the other.
+pub proof fn laps_are_alike(lines: [Text], period: Int) {
+  require period >= 1
+
+  spec run = echo_count(lines, period)
+  claim completes_lap(lines, period) == (is_in_loop(lines, period) and run % period == 0)
+
+  if run >= period and run % period == 0 {
+    earlier_lap_is_same(lines, period, run / period)
+    prove run / period * period == run
+  }
+}
+
+// A loop that's past its second lap was already under way a line ago.
+pub proof fn loop_goes_on(lines: [Text], line: Text, period: Int) {
+  spec run = echo_count(lines + [line], period)
+  claim if is_in_loop(lines + [line], period) and run > period {
+    is_in_loop(lines, period) and run == echo_count(lines, period) + 1
+  }
+
+  prove (lines + [line])[..lines.size] == lines
+  if run > period >= 1 {
+    end = lines.size + 1 - run
+    prove (lines + [line])[end - period..end] == lines[end - period..end]
+  }
+}
+
+proof fn earlier_lap_is_same(lines: [Text], period: Int, laps_ago: Int) {
+  require laps_ago >= 0, echoes(lines, period, laps_ago * period)
+
+  spec end = lines.size - laps_ago * period
+  claim lines[end - period..end] == lines[lines.size - period..]
+
+  if laps_ago > 0 {
+    earlier_lap_is_same(lines, period, laps_ago - 1)
+    prove lines[end - period..end] == lines[end..end + period]
+  }
+}
+
 pub type Tracker {
   pub readonly longest: Period,
   recent: Deque<Text> = Deque(),  // The newest line is first.
@@ -43,6 +129,7 @@ pub type Tracker {
   claim @recent.size == @runs.size == min(@history.size, @longest)
   claim every back in 0..@recent.size { @recent[back] == @history[@history.size - 1 - back] }
   claim every back in 0..@runs.size { is_longest_echo(@history, back + 1, @runs[back]) }
+  claim every back in 0..@runs.size { @runs[back] == echo_count(@history, back + 1) }
 
 // Returns a Tracker of loops that have up to `longest` lines.
 pub fn Tracker.new(longest: Period) -> Tracker {
@@ -66,24 +153,12 @@ pub fn Tracker.push(edit self, line: Str) {
 // Returns the loops that the latest line completed a lap of, shortest first. Each has had at least
 // two laps. Laps are counted from where the loop was entered, so that's where its cycle begins.
 pub fn Tracker.completed_loops(self) -> List<Loop> {
-  claim every found in result {
-    found.cycle.size <= @longest
-      and ends_with_laps(@history, found.cycle, found.laps)
-      and not has_shorter_unit(found.cycle)
-  }
-
-  // None is missed.
-  claim every period in 1..=@longest {
-    every count in period..@history.size {
-      if is_longest_echo(@history, period, count) and count % period == 0 {
-        has_shorter_unit(@history[@history.size - period..])
-          or any found in result { found.cycle.size == period }
-      }
-    }
-  }
+  claim are_completed(result, @history, @longest)
 
   var loops = List<Loop>()
   for back, run in @runs {
+    invariant every found in loops { found.cycle.size <= back }
+
     period = back + 1
     if run >= period and run % period == 0 and not @repeats_within(period) {
       loops.push(Loop { cycle: @last_lines(period), laps: run / period + 1 })

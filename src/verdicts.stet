@@ -23,6 +23,43 @@ pub type Finding = exact(cycles.Loop) | wandering(Wandering)
 // `line_number` is that of the line that the verdict came with.
 pub data Verdict { finding: Finding, entry: Entry, line_number: Int, last_gain: Gain? }
 
+// Whether all that `verdict` says is so, of a log that ends with the line that it came with.
+pub spec fn is_true(verdict: Verdict, log: [Observation], rules: Rules) -> Bool {
+  (is_found, line_count) = match verdict.finding {
+    :exact(found) => (is_true_loop(found, log, rules), found.laps * found.cycle.size)
+    :wandering(found) => (is_true_wandering(found, log, rules), found.line_count)
+  }
+
+  is_found
+    and journal.is_way_in(verdict.entry, log, log.size - line_count, rules.context)
+    and verdict.line_number == log[log.size - 1].line.number
+    and journal.is_last_gain(verdict.last_gain, log)
+}
+
+// Whether the log ends with just so many laps of this loop, which has no shorter unit, and is the
+// shortest that has outlasted its allowance.
+pub spec fn is_true_loop(found: cycles.Loop, log: [Observation], rules: Rules) -> Bool {
+  period = found.cycle.size
+  found.laps >= rules.repeats
+    and cycles.ends_with_laps(since_progress(log), found.cycle, found.laps)
+    and not cycles.has_shorter_unit(found.cycle)
+    and found.laps * period == lines_in_loop(log, period)
+    and is_loop_due(log, rules, period)
+    and every shorter in 1..period { not is_loop_due(log, rules, shorter) }
+}
+
+// Whether the last line ends a lap of a loop of `period` lines that has outlasted its allowance.
+pub spec fn is_loop_due(log: [Observation], rules: Rules, period: Int) -> Bool {
+  period <= rules.longest_loop
+    and cycles.completes_lap(since_progress(log), period)
+    and has_outlasted(log, lines_in_loop(log, period), rules.repeats * period, rules.patience)
+}
+
+// For how many lines the log has been in a loop of `period` lines, with no new progress.
+pub spec fn lines_in_loop(log: [Observation], period: Int) -> Int {
+  period + cycles.echo_count(since_progress(log), period)
+}
+
 // Whether the log ends with just this wandering, and it has outlasted its allowance.
 pub spec fn is_true_wandering(found: Wandering, log: [Observation], rules: Rules) -> Bool {
   is_tally(found, familiar_run(log, rules.memory))

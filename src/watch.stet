@@ -9,6 +9,9 @@ pub type Watch { pub readonly rules: Rules, past: Journal, stretch: Stretch }
   claim @stretch.tracker.longest == @rules.longest_loop
   claim @stretch.tracker.history == since_progress(@past.log)
   claim is_streak_of(@stretch.streak, @past.log, @rules)
+  claim every period in 1..=@rules.longest_loop {
+    follows(@stretch.suspects, period, @past.log, @rules)
+  }
 
 spec fn is_kept_by(past: Journal, rules: Rules) -> Bool {
   past.memory.span == rules.memory
@@ -28,6 +31,19 @@ type Streak { suspect: Suspect, wandering: Wandering = Wandering { line_count: 0
 
 // Some repetition that's under way. It's overdue once it has printed all that it's allowed to.
 type Suspect { entry: Entry, overdue_since: MonotonicTime? = none }
+
+// Whether `suspects` has the right one for any loop of `period` lines that the log ends in.
+spec fn follows(
+  suspects: Map<Size, Suspect>,
+  period: Size,
+  log: [Observation],
+  rules: Rules,
+) -> Bool {
+  first = log.size - verdicts.lines_in_loop(log, period)
+  not cycles.is_in_loop(since_progress(log), period)
+    or suspects.get(period) is some(suspect)
+      and suspect.began_at(log, first, rules.repeats * period, rules.context)
+}
 
 spec fn is_streak_of(streak: Streak?, log: [Observation], rules: Rules) -> Bool {
   run = familiar_run(log, rules.memory)
@@ -79,18 +95,8 @@ pub fn Watch.observe(edit self, seen: Observation) -> Verdict? {
     @stretch.tracker.history == old @stretch.tracker.history + [seen.state]
   }
 
-  // A reported loop has really had its laps since the last progress, and has no shorter unit.
-  claim if result is some(verdict) and verdict.finding is :exact(found) {
-    found.laps >= @rules.repeats
-      and cycles.ends_with_laps(since_progress(@log()), found.cycle, found.laps)
-      and not cycles.has_shorter_unit(found.cycle)
-  }
-
-  // Reported wandering really happened, and began where it's said to.
-  claim if result is some(verdict) and verdict.finding is :wandering(found) {
-    verdicts.is_true_wandering(found, @log(), @rules)
-      and journal.is_way_in(verdict.entry, @log(), @log().size - found.line_count, @rules.context)
-  }
+  // Every verdict is true.
+  claim if result is some(verdict) { verdicts.is_true(verdict, @log(), @rules) }
 
   novelty = @past.record(seen)
   if novelty is :progress {
@@ -105,30 +111,140 @@ pub fn Watch.observe(edit self, seen: Observation) -> Verdict? {
     @stretch.streak = none
   }
 
-  (finding, entry) =
-    try (@stretch.outlasting_loop(seen.time, @past, @rules) else @outlasting_streak(seen.time))
+  loops = @stretch.tracker.completed_loops()
+  follow_loops(edit @stretch.suspects, loops, seen, @past, @rules)
+  (finding, entry) = try (@outlasting_loop(loops, seen.time) else @outlasting_streak(seen.time))
   Verdict { finding, entry, line_number: seen.line.number, last_gain: @past.last_gain }
 }
 
-// Returns the shortest loop that has outlasted its allowance. Every loop is followed, since a
-// short one may keep starting and ending inside a longer one.
-fn Stretch.outlasting_loop(
-  edit self,
-  now: MonotonicTime,
+// Counts the laps that `seen` completed. Every loop is followed, since a short one may keep
+// starting and ending inside a longer one.
+fn follow_loops(
+  edit suspects: Map<Size, Suspect>,
+  loops: [cycles.Loop],
+  seen: Observation,
   past: Journal,
   rules: Rules,
-) -> (Finding, Entry)? {
-  proved require past.reach == 2 * @tracker.longest and @tracker.history.size <= past.log.size
+) {
+  spec earlier = before_last(past.log)
+  spec states = since_progress(past.log)
+  proved require is_kept_by(past, rules) and past.log == earlier + [seen]
+  proved require states == since_progress(earlier) + [seen.state]
+  proved require cycles.are_completed(loops, states, rules.longest_loop)
+  proved require every period in 1..=rules.longest_loop {
+    follows(suspects, period, earlier, rules)
+  }
 
-  for found in @tracker.completed_loops() {
-    period = found.cycle.size
-    if found.laps == 2 {
-      @suspects[period] = Suspect { entry: past.entry_of_last(2 * period) }
+  claim every period in 1..=rules.longest_loop { follows(suspects, period, past.log, rules) }
+
+  for at, found in loops {
+    invariant every done in loops[..at] { follows(suspects, done.cycle.size, past.log, rules) }
+    invariant every period: Size {
+      (any done in loops[..at] { done.cycle.size == period })
+        or identical(suspects.get(period), (old suspects).get(period))
     }
 
-    edit suspect = @suspects.get(period) else panic("every loop has a second lap")
-    if found.laps == rules.repeats { suspect.overdue_since = now }
-    if found.laps >= rules.repeats and suspect.is_out_of_time(now, rules.patience) {
+    period = found.cycle.size
+    prove follows(old suspects, period, earlier, rules)
+    prove identical(suspects.get(period), (old suspects).get(period))
+    follow_loop(edit suspects, found, seen, past, rules)
+  }
+
+  prove every period in 1..=rules.longest_loop { follows(suspects, period, past.log, rules) } by {
+    if not cycles.completes_lap(states, period) {
+      prove identical(suspects.get(period), (old suspects).get(period))
+      mid_lap_needs_no_change(old suspects, period, earlier, seen, rules)
+    }
+  }
+}
+
+fn follow_loop(
+  edit suspects: Map<Size, Suspect>,
+  found: cycles.Loop,
+  seen: Observation,
+  past: Journal,
+  rules: Rules,
+) {
+  spec earlier = before_last(past.log)
+  proved require is_kept_by(past, rules) and past.log == earlier + [seen]
+  proved require since_progress(past.log) == since_progress(earlier) + [seen.state]
+  proved require cycles.is_completed(found, since_progress(past.log), rules.longest_loop)
+  proved require follows(suspects, found.cycle.size, earlier, rules)
+  claim follows(suspects, found.cycle.size, past.log, rules)
+  claim every other: Size {
+    other == found.cycle.size or identical(suspects.get(other), (old suspects).get(other))
+  }
+
+  period = found.cycle.size
+  proof cycles.laps_are_alike(since_progress(past.log), period)
+  proof cycles.loop_goes_on(since_progress(earlier), seen.state, period)
+  prove found.laps >= 2
+  if found.laps == 2 {
+    suspects[period] = Suspect { entry: past.entry_of_last(2 * period) }
+  }
+
+  if found.laps == rules.repeats {
+    // So this can't panic.
+    prove suspects.has(period)
+    edit suspect = suspects.get(period) else panic("every loop has a second lap")
+    suspect.overdue_since = seen.time
+  }
+}
+
+proof fn mid_lap_needs_no_change(
+  suspects: Map<Size, Suspect>,
+  period: cycles.Period,
+  log: [Observation],
+  seen: Observation,
+  rules: Rules,
+) {
+  spec states = since_progress(log + [seen])
+
+  require states == since_progress(log) + [seen.state]
+  require follows(suspects, period, log, rules), not cycles.completes_lap(states, period)
+
+  claim follows(suspects, period, log + [seen], rules)
+
+  cycles.laps_are_alike(states, period)
+  cycles.loop_goes_on(since_progress(log), seen.state, period)
+  prove (rules.repeats - 1) * period % period == 0
+}
+
+spec fn before_last(log: [Observation]) -> [Observation] { log[..max(log.size - 1, 0)] }
+
+// Returns the shortest of the loops that has outlasted its allowance.
+fn Watch.outlasting_loop(self, loops: [cycles.Loop], now: MonotonicTime) -> (Finding, Entry)? {
+  proved require cycles.are_completed(loops, since_progress(@log()), @rules.longest_loop)
+  proved require @log().last() is some(seen) and seen.time == now
+  claim if result is some((finding, entry)) {
+    finding is :exact(found)
+      and verdicts.is_true_loop(found, @log(), @rules)
+      and journal.is_way_in(
+        entry,
+        @log(),
+        @log().size - found.laps * found.cycle.size,
+        @rules.context,
+      )
+  } else {
+    every period in 1..=@rules.longest_loop { not verdicts.is_loop_due(@log(), @rules, period) }
+  }
+
+  for at, found in loops {
+    invariant every done in loops[..at] {
+      not verdicts.is_loop_due(@log(), @rules, done.cycle.size)
+    }
+
+    proof cycles.laps_are_alike(since_progress(@log()), found.cycle.size)
+    prove cycles.is_completed(found, since_progress(@log()), @rules.longest_loop)
+    prove follows(@stretch.suspects, found.cycle.size, @log(), @rules)
+
+    // So this can't panic.
+    prove @stretch.suspects.has(found.cycle.size)
+    suspect = @stretch.suspects.get(found.cycle.size) else panic("every loop has a second lap")
+    prove suspect.is_out_of_time(now, @rules.patience)
+      == verdicts.is_loop_due(@log(), @rules, found.cycle.size)
+    if suspect.is_out_of_time(now, @rules.patience) {
+      prove found.laps >= @rules.repeats
       return (:exact(found), suspect.entry)
     }
   }
@@ -138,12 +254,11 @@ fn Stretch.outlasting_loop(
 
 // Adds `seen`, which is a familiar line and the latest in the journal.
 fn extend_streak(edit latest: Streak?, seen: Observation, past: Journal, rules: Rules) {
-  proved require is_kept_by(past, rules)
-    and past.log.size > 0
-    and identical(past.log[past.log.size - 1], seen)
-  proved require is_streak_of(latest, past.log[..past.log.size - 1], rules)
+  spec earlier = before_last(past.log)
+  proved require is_kept_by(past, rules) and past.log == earlier + [seen]
+  proved require is_streak_of(latest, earlier, rules)
   proved require familiar_run(past.log, rules.memory)
-    == familiar_run(past.log[..past.log.size - 1], rules.memory) + [seen.state]
+    == familiar_run(earlier, rules.memory) + [seen.state]
   claim is_streak_of(latest, past.log, rules)
 
   var streak = latest.take() else Streak { suspect: Suspect { entry: past.entry_of_last(1) } }
