@@ -36,6 +36,11 @@ pub spec fn ends_with_laps(lines: [Text], cycle: [Text], laps: Int) -> Bool {
   echoes(lines, cycle.size, (laps - 1) * cycle.size) and lines[lines.size - cycle.size..] == cycle
 }
 
+// Whether `lines` end with `laps` copies of some run of up to `longest` lines.
+pub spec fn ends_with_some_laps(lines: [Text], laps: Int, longest: Int) -> Bool {
+  any period in 1..=longest { echo_count(lines, period) >= (laps - 1) * period }
+}
+
 // Whether `cycle` is some shorter run of lines, written out two or more times.
 pub spec fn has_shorter_unit(cycle: [Text]) -> Bool {
   any unit in 1..cycle.size {
@@ -170,6 +175,9 @@ pub fn Tracker.completed_loops(self) -> List<Loop> {
 
 // Whether the output ends with `laps` or more laps of some loop.
 pub fn Tracker.has_laps(self, laps: Size) -> Bool {
+  proved require laps >= 2
+  claim result == ends_with_some_laps(@history, laps, @longest)
+
   for back, run in @runs {
     if run >= (laps - 1) * (back + 1) { return true }
   }

@@ -1,7 +1,10 @@
-// What a verdict says, and what makes one true. The spec functions here read only the log of the
-// whole run, and nothing that the watch keeps.
+// What a verdict says, when one is due, and what makes it true. The spec functions here read only
+// the log of the whole run, and nothing that the watch keeps.
+part verdicts_laws
+
 import ./cycles
 import ./journal { Entry, Gain, Observation }
+import ./progress { Item }
 
 pub type Repeats = Int where 2 <= it <= 1 << 56
 pub type Count = Int where 1 <= it <= 1 << 56  // As a Size, its help would give two minimums.
@@ -22,6 +25,17 @@ pub type Finding = exact(cycles.Loop) | wandering(Wandering)
 
 // `line_number` is that of the line that the verdict came with.
 pub data Verdict { finding: Finding, entry: Entry, line_number: Int, last_gain: Gain? }
+
+// Whether the log's last line calls for a verdict.
+pub spec fn is_due(log: [Observation], rules: Rules) -> Bool {
+  is_wandering_due(log, rules)
+    or any period in 1..=rules.longest_loop { is_loop_due(log, rules, period) }
+}
+
+pub spec fn is_wandering_due(log: [Observation], rules: Rules) -> Bool {
+  has_outlasted(log, familiar_run(log, rules.memory).size, rules.wander, rules.patience)
+    and not cycles.ends_with_some_laps(since_progress(log), 3, rules.longest_loop)
+}
 
 // Whether all that `verdict` says is so, of a log that ends with the line that it came with.
 pub spec fn is_true(verdict: Verdict, log: [Observation], rules: Rules) -> Bool {
@@ -60,10 +74,12 @@ pub spec fn lines_in_loop(log: [Observation], period: Int) -> Int {
   period + cycles.echo_count(since_progress(log), period)
 }
 
-// Whether the log ends with just this wandering, and it has outlasted its allowance.
+// Whether the log ends with just this wandering, which has outlasted its allowance as no loop has.
 pub spec fn is_true_wandering(found: Wandering, log: [Observation], rules: Rules) -> Bool {
   is_tally(found, familiar_run(log, rules.memory))
-    and has_outlasted(log, found.line_count, rules.wander, rules.patience)
+    and found.line_count >= rules.wander
+    and is_wandering_due(log, rules)
+    and every period in 1..=rules.longest_loop { not is_loop_due(log, rules, period) }
 }
 
 pub spec fn is_tally(found: Wandering, states: [Text]) -> Bool {

@@ -95,7 +95,8 @@ pub fn Watch.observe(edit self, seen: Observation) -> Verdict? {
     @stretch.tracker.history == old @stretch.tracker.history + [seen.state]
   }
 
-  // Every verdict is true.
+  // A verdict comes just when one is due, and it's true.
+  claim (result is not none) == verdicts.is_due(@log(), @rules)
   claim if result is some(verdict) { verdicts.is_true(verdict, @log(), @rules) }
 
   novelty = @past.record(seen)
