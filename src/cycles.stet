@@ -3,6 +3,7 @@
 // For each period up to a limit, a Tracker counts how many of the latest lines equal the line that
 // came that many before. So a line costs one comparison for each period, and only one lap's worth
 // of lines is kept, however long a loop goes on.
+part cycles_laws
 
 pub type Period = Size where it >= 1
 
@@ -84,45 +85,6 @@ pub spec fn are_completed(loops: [Loop], lines: [Text], longest: Int) -> Bool {
 pub spec fn is_in_loop(lines: [Text], period: Int) -> Bool {
   run = echo_count(lines, period)
   run >= period >= 1 and not has_shorter_unit(lines[lines.size - run - period..lines.size - run])
-}
-
-// The latest lap equals the first, so if one has no shorter unit, nor does the other.
-pub proof fn laps_are_alike(lines: [Text], period: Int) {
-  require period >= 1
-
-  spec run = echo_count(lines, period)
-  claim completes_lap(lines, period) == (is_in_loop(lines, period) and run % period == 0)
-
-  if run >= period and run % period == 0 {
-    earlier_lap_is_same(lines, period, run / period)
-    prove run / period * period == run
-  }
-}
-
-// A loop that's past its second lap was already under way a line ago.
-pub proof fn loop_goes_on(lines: [Text], line: Text, period: Int) {
-  spec run = echo_count(lines + [line], period)
-  claim if is_in_loop(lines + [line], period) and run > period {
-    is_in_loop(lines, period) and run == echo_count(lines, period) + 1
-  }
-
-  prove (lines + [line])[..lines.size] == lines
-  if run > period >= 1 {
-    end = lines.size + 1 - run
-    prove (lines + [line])[end - period..end] == lines[end - period..end]
-  }
-}
-
-proof fn earlier_lap_is_same(lines: [Text], period: Int, laps_ago: Int) {
-  require laps_ago >= 0, echoes(lines, period, laps_ago * period)
-
-  spec end = lines.size - laps_ago * period
-  claim lines[end - period..end] == lines[lines.size - period..]
-
-  if laps_ago > 0 {
-    earlier_lap_is_same(lines, period, laps_ago - 1)
-    prove lines[end - period..end] == lines[end..end + period]
-  }
 }
 
 pub type Tracker {

@@ -1,6 +1,6 @@
 // What a verdict says, when one is due, and what makes it true. The spec functions here read only
 // the log of the whole run, and nothing that the watch keeps.
-part verdicts_laws
+part verdicts_laws, verdicts_liveness
 
 import ./cycles
 import ./journal { Entry, Gain, Observation }
