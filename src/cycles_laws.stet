@@ -80,3 +80,75 @@ proof fn whole_laps_apart(lines: [Text], first: Int, end: Int, period: Int, at: 
 
   if laps > 0 { whole_laps_apart(lines, first, end, period, at, laps - 1) }
 }
+
+// The fewest lines, from `least` on, that `lines[..end]` ends with three laps of. It's over
+// `longest` if there's no such loop.
+pub spec fn shortest_triple(lines: [Text], end: Int, least: Int, longest: Int) -> Int {
+  claim result >= least
+  claim result > longest or is_periodic(lines, end - 3 * result, end, result)
+  claim every period in least..result { not is_periodic(lines, end - 3 * period, end, period) }
+  decreases max(longest + 1 - least, 0)
+
+  if least > longest or is_periodic(lines, end - 3 * least, end, least) { return least }
+  shortest_triple(lines, end, least + 1, longest)
+}
+
+// Whether `size` lines in a row, among `lines[first..end]`, go round one loop.
+pub spec fn has_loop_of(lines: [Text], first: Int, end: Int, size: Int, longest: Int) -> Bool {
+  any stop in first + size..=end {
+    any period in 1..=longest { is_periodic(lines, stop - size, stop, period) }
+  }
+}
+
+// Output that ends with three laps at every line, for long enough, has a single loop of any size.
+//
+// The proof walks back from `end` a lap at a time, and has got to `at`. Each step either finds more
+// of the same loop, or a longer loop, and that can only happen `longest` times.
+pub proof fn triples_settle(lines: [Text], first: Int, at: Int, end: Int, size: Int, longest: Int) {
+  spec period = shortest_triple(lines, at, 1, longest)
+
+  require every stop in first..=end { shortest_triple(lines, stop, 1, longest) <= longest }
+  require first <= at <= end, is_periodic(lines, at - 3 * period, end, period), size >= 0
+  require end - first >= (longest - period + 1) * size
+
+  claim has_loop_of(lines, first, end, size, longest)
+
+  decreases at
+
+  prove period <= longest
+  prove end - first >= size
+  back = at - period
+  if end - back >= size {
+    prove is_periodic(lines, end - size, end, period)
+  } else {
+    earlier = shortest_triple(lines, back, 1, longest)
+    prove earlier <= longest
+    if earlier < period {
+      shorter_triple_recurs(lines, at, period, earlier)
+    } else if earlier == period {
+      triples_settle(lines, first, back, end, size, longest)
+    } else {
+      prove (longest - earlier + 1) * size <= (longest - period) * size
+      triples_settle(lines, first, back, back, size, longest)
+    }
+  }
+}
+
+// If the second of three laps ends with three laps of a shorter loop, so does the third.
+proof fn shorter_triple_recurs(lines: [Text], end: Int, period: Int, shorter: Int) {
+  require is_periodic(lines, end - 3 * period, end, period), shorter < period
+  require is_periodic(lines, end - period - 3 * shorter, end - period, shorter)
+
+  // If they're too long to recur themselves, the difference of the two periods is a period too.
+  spec unit = if 3 * shorter <= 2 * period { shorter } else { period - shorter }
+  claim is_periodic(lines, end - 3 * unit, end, unit)
+
+  prove every at in end - 2 * unit..end { lines[at] == lines[at - unit] } by {
+    twin = at - period
+    prove lines[at] == lines[twin] and lines[at - unit] == lines[twin - unit]
+    if 3 * shorter > 2 * period {
+      prove lines[twin] == lines[twin - period]
+        and lines[twin - unit] == lines[twin - unit - shorter]
+    }
+  }
+}

@@ -61,6 +61,71 @@ pub proof fn a_loop_gets_a_verdict(
   }
 }
 
+// Say that all the lines from `log[first]` on are familiar, with no new progress, and that any
+// `pace` of them take as long as the patience. Whatever their order, one of them gets a verdict: at
+// once, unless it ends three laps, and otherwise before the loops have had their own allowances.
+pub proof fn wandering_gets_a_verdict(log: [Observation], first: Int, pace: Int, rules: Rules) {
+  spec longest = rules.longest_loop
+  spec overdue = first + rules.wander + pace
+  spec loop_size = (rules.repeats + 1) * longest + pace
+
+  require is_in_time_order(log), pace >= 0, is_all_familiar(log, first, log.size, rules.memory)
+  require every at in first..log.size - pace {
+    log[at + pace].time - log[at].time >= rules.patience
+  }
+
+  require overdue <= log.size
+
+  claim is_due(log[..overdue], rules)
+    or cycles.ends_with_some_laps(since_progress(log[..overdue]), 3, longest)
+  claim if log.size >= overdue + longest * loop_size { is_due_within(log, first, log.size, rules) }
+
+  states = journal.states_of(log)
+  prove has_no_progress(log, first, log.size)
+  prove every end in overdue..=log.size {
+    is_due(log[..end], rules) or cycles.ends_with_some_laps(since_progress(log[..end]), 3, longest)
+  } by {
+    familiar_is_counted(log, first, end, rules.memory)
+    prove log[first + rules.wander - 1 + pace].time - log[first + rules.wander - 1].time
+      >= rules.patience
+    prove has_outlasted(
+      log[..end],
+      familiar_run(log[..end], rules.memory).size,
+      rules.wander,
+      rules.patience,
+    )
+  }
+
+  if log.size >= overdue + longest * loop_size and not is_due_within(log, first, log.size, rules) {
+    prove every end in overdue..=log.size {
+      cycles.shortest_triple(states, end, 1, longest) <= longest
+    } by {
+      prove not is_due(log[..end], rules)
+      laps_are_in_the_log(log, end, longest)
+    }
+
+    shortest = cycles.shortest_triple(states, log.size, 1, longest)
+    prove loop_size >= 0 and shortest <= longest
+    prove (longest - shortest + 1) * loop_size <= longest * loop_size
+    cycles.triples_settle(states, overdue, log.size, log.size, loop_size, longest)
+    prove every end in overdue + loop_size..=log.size {
+      every period in 1..=longest { not cycles.is_periodic(states, end - loop_size, end, period) }
+    } by {
+      if cycles.is_periodic(states, end - loop_size, end, period) {
+        used_up = end - loop_size + rules.repeats * period - 1
+        prove 1 <= rules.repeats * period <= rules.repeats * longest
+        prove log[used_up + pace].time - log[used_up].time >= rules.patience
+        a_loop_gets_a_verdict(log, end - loop_size, end, period, rules)
+      }
+    }
+  }
+}
+
+pub spec fn is_all_familiar(log: [Observation], first: Int, end: Int, memory: Int) -> Bool {
+  0 <= first <= end <= log.size
+    and every at in first..end { journal.novelty_of(log[..at], log[at], memory) is :familiar }
+}
+
 pub spec fn has_no_progress(log: [Observation], first: Int, end: Int) -> Bool {
   0 <= first <= end <= log.size
     and every at in first..end { not journal.is_progress(log[..at], log[at]) }
@@ -93,5 +158,34 @@ proof fn loop_is_counted(log: [Observation], first: Int, middle: Int, end: Int, 
     stalled = since_progress(log[..end])
     prove stalled[..stalled.size - 1] == since_progress(log[..end - 1])
     prove stalled[stalled.size - 1] == stalled[stalled.size - 1 - period]
+  }
+}
+
+proof fn familiar_is_counted(log: [Observation], first: Int, end: Int, memory: Int) {
+  require is_all_familiar(log, first, end, memory)
+  claim familiar_run(log[..end], memory).size >= end - first
+
+  if end > first {
+    prove log[..end][..end - 1] == log[..end - 1]
+    familiar_is_counted(log, first, end - 1, memory)
+  }
+}
+
+proof fn laps_are_in_the_log(log: [Observation], end: Int, longest: Int) {
+  require 0 <= end <= log.size, cycles.ends_with_some_laps(since_progress(log[..end]), 3, longest)
+
+  spec states = journal.states_of(log)
+  claim cycles.shortest_triple(states, end, 1, longest) <= longest
+
+  stall_is_counted(log, end, end)
+  stalled = since_progress(log[..end])
+  prove every period in 1..=longest {
+    if cycles.echo_count(stalled, period) >= 2 * period {
+      cycles.is_periodic(states, end - 3 * period, end, period)
+    }
+  } by {
+    prove every at in end - 2 * period..end { states[at] == states[at - period] } by {
+      prove stalled[at - end + stalled.size] == stalled[at - end + stalled.size - period]
+    }
   }
 }

@@ -275,7 +275,7 @@ fn Watch.outlasting_streak(self, now: MonotonicTime) -> (Finding, Entry)? {
 
   // The lines of an exact loop are familiar too, but it has an allowance of its own. Two laps
   // wouldn't do here: output that never settles into one loop can end with two laps at every line,
-  // and would never be stopped. With three, it can't.
+  // and would never be stopped. With three, it can't, as `wandering_gets_a_verdict` proves.
   if @stretch.tracker.has_laps(3) { return none }
   (:wandering(streak.wandering), streak.suspect.entry)
 }
