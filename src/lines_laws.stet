@@ -34,6 +34,28 @@ pub proof fn silence_has_no_lines(before: [u8], silence: [u8]) {
   reads_silence(before, silence)
 }
 
+// The same is true of a chunk, if the silence began before it.
+pub proof fn silent_chunk_has_no_lines(heard: [u8], chunk: [u8], start: Int) {
+  spec output = heard + chunk
+
+  require 0 <= start <= heard.size, is_between_lines(output[..start]), is_silence(output[start..])
+
+  claim lines_in(output) == lines_in(heard)
+
+  if chunk.size > 0 {
+    shorter = heard + chunk[..chunk.size - 1]
+    prove shorter[..start] == output[..start]
+    prove shorter[start..] == output[start..][..shorter.size - start]
+    silent_chunk_has_no_lines(heard, chunk[..chunk.size - 1], start)
+    silence_has_no_lines(output[..start], output[start..])
+    silence_has_no_lines(shorter[..start], shorter[start..])
+    prove output[..start] + output[start..] == output
+    prove shorter[..start] + shorter[start..] == shorter
+  } else {
+    prove output == heard
+  }
+}
+
 // An ordinary line is read as it was printed, with the number that it has in a log of the output.
 pub proof fn ordinary_line_is_kept(before: [u8], text: [u8]) {
   require is_between_lines(before), is_ordinary(text), any byte in text { not byte.is_space() }

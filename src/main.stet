@@ -45,6 +45,8 @@ fn run(options: Options) -> u8 {
 
 // Returns none if the bot's output ends or can't be passed on, or a signal arrives.
 fn await_verdict(edit running: Bot, take monitor: Monitor) -> Verdict? {
+  proved require monitor.is_all_clear()
+
   while running.lost_output is none and running.relay() is some(chunk) {
     if monitor.feed(chunk, Clock.monotonic()) is some(verdict) { return verdict }
   }

@@ -1,17 +1,42 @@
 // Takes a bot's output from raw bytes to a verdict.
 import ./journal { Observation }
-import ./lines
+import ./lines { Line, lines_in }
 import ./progress { Pattern }
 import ./stamps { Stripper }
 import ./verdicts { Rules, Verdict }
 import ./watch { Watch }
 
-pub type Monitor {
-  splitter: lines.Splitter,
-  line_stripper: Stripper,
-  item_stripper: Stripper,
-  patterns: List<Pattern>,
-  watch: Watch,
+pub type Monitor { splitter: lines.Splitter, pub readonly reader: Reader, watch: Watch }
+  // The log has the output's lines, with their real numbers, and skips none.
+  claim @watch.log().map(seen => seen.line.as_spec()).is_prefix_of(lines_in(@splitter.output))
+  claim every seen in @watch.log() { seen == @reader.read(seen.line, seen.time) }
+  // It hasn't gone past a line that called for a verdict.
+  claim every size in 0..@watch.log().size {
+    not verdicts.is_due(@watch.log()[..size], @watch.rules)
+  }
+
+pub spec fn Monitor.rules(self) -> Rules { @watch.rules }
+
+// All that it has been fed.
+pub spec fn Monitor.output(self) -> [u8] { @splitter.output }
+
+// The lines of that output, as far as the first verdict.
+pub spec fn Monitor.log(self) -> [Observation] { @watch.log() }
+
+// Whether it has judged every line of the output, and none called for a verdict.
+pub spec fn Monitor.is_all_clear(self) -> Bool {
+  @log().size == lines_in(@output()).size and not verdicts.is_due(@log(), @rules())
+}
+
+// Finds a line's state and its items.
+pub type Reader { line_stripper: Stripper, item_stripper: Stripper, patterns: List<Pattern> }
+
+fn Reader.read(self, take line: Line, time: MonotonicTime) -> Observation {
+  claim result.line == line and result.time == time
+
+  state = @line_stripper.strip_line(line.text)
+  items = @patterns.flat_map(pattern => pattern.items_in(line.text, @item_stripper))
+  Observation { line, state, items, time }
 }
 
 pub fn Monitor.new(
@@ -20,27 +45,65 @@ pub fn Monitor.new(
   counter_labels: [Text],
   patterns: [Pattern],
 ) -> Monitor {
-  Monitor {
-    splitter: lines.Splitter.new(),
+  claim result.rules() == rules and result.output().size == 0 and result.is_all_clear()
+
+  reader = Reader {
     line_stripper: Stripper.new(level, counter_labels),
     // An item is often a number, such as a score, so it never loses all of its numbers.
     item_stripper: Stripper.new(if level is :numbers { :counters } else { level }, counter_labels),
     patterns: if patterns.is_empty() { [Pattern.usual()] } else { copy patterns },
-    watch: Watch.new(rules),
   }
+
+  Monitor { splitter: lines.Splitter.new(), reader, watch: Watch.new(rules) }
 }
 
 // Takes the next chunk of output, which arrived at `now`.
 pub fn Monitor.feed(edit self, chunk: [u8], now: MonotonicTime) -> Verdict? {
+  proved require @is_all_clear()
+  spec earlier = (old self).log()
+  claim @output() == (old self).output() + chunk
+  claim @rules() == (old self).rules() and @reader == old @reader
+  claim earlier.is_prefix_of(@log()) and every seen in @log()[earlier.size..] { seen.time == now }
+
+  // Every verdict is true, and none that's due is missed.
+  claim if result is some(verdict) {
+    verdicts.is_true(verdict, @log(), @rules())
+  } else {
+    @is_all_clear()
+  }
+
   // Silence alone is never reported as a loop, however long it has lasted.
   claim if chunk.is_empty() { result is none }
 
-  for line in @splitter.feed(chunk) {
-    state = @line_stripper.strip_line(line.text)
-    items = @patterns.flat_map(pattern => pattern.items_in(line.text, @item_stripper))
-    if @watch.observe(Observation { line, state, items, time: now }) is some(verdict) {
-      return verdict
+  // Nor are blank lines and colors, wherever the chunks end. They use up none of the allowance.
+  claim every start in 0..=(old self).output().size {
+    if lines.is_between_lines(@output()[..start]) and lines.is_silence(@output()[start..]) {
+      result is none and @log() == earlier
     }
+  }
+
+  spec heard = @output()
+  prove every start in 0..=heard.size {
+    if lines.is_between_lines((heard + chunk)[..start])
+        and lines.is_silence((heard + chunk)[start..]) {
+      lines_in(heard + chunk) == lines_in(heard)
+    }
+  } by {
+    lines.silent_chunk_has_no_lines(heard, chunk, start)
+  }
+
+  completed = @splitter.feed(chunk)
+  for at, line in completed {
+    invariant @watch.rules == old @watch.rules and @watch.log().size == earlier.size + at
+    invariant earlier.is_prefix_of(@watch.log())
+    invariant every seen in @watch.log()[earlier.size..] { seen.time == now }
+    invariant @watch.log().map(seen => seen.line.as_spec()).is_prefix_of(lines_in(@splitter.output))
+    invariant every seen in @watch.log() { seen == @reader.read(seen.line, seen.time) }
+    invariant every size in 0..=@watch.log().size {
+      not verdicts.is_due(@watch.log()[..size], @watch.rules)
+    }
+
+    if @watch.observe(@reader.read(line, now)) is some(verdict) { return verdict }
   }
 
   none
