@@ -13,6 +13,7 @@ pub type Bot {
   child: exec.Child,
   output: net.ConnId,
   pub readonly lost_output: io.Error? = none,  // Why its output is no longer passed on.
+  pub readonly printed: ProofOnly<List<u8>> = proof_only([]),  // All that has been read of it.
 }
 
 pub type StartFailure = not_runnable | failed(system.FsError)
@@ -58,6 +59,7 @@ pub fn Bot.relay(edit self, deadline: MonotonicTime = MonotonicTime.distant_futu
   var chunk = List<u8>()
   :ok(_) =
     tasks.limit_waits(time_left, () => Net.read(@output, edit chunk, chunk_bytes)) else return none
+  @printed = proof_only(@printed + chunk)
   if @lost_output is none {
     io.write_stdout(chunk) catch e { @lost_output = e }
   }

@@ -25,6 +25,10 @@ fn run(options: Options) -> u8 {
     last Monitor.feed returned latest and identical(latest, some(verdict))
   }
 
+  // It's judged by the numbers that the user gave, and no verdict is ignored.
+  claim before Monitor.feed(judge, _, _) { options.asks_for(judge.rules()) }
+  claim after Monitor.feed(_, _, _) returned some(_) { intervene called }
+
   plan = options.save_plan()
   reserves_input = plan.request is :lines(_)
   var running = Bot.start(
@@ -35,7 +39,8 @@ fn run(options: Options) -> u8 {
     return report_start_failure(options.command.text(), failure)
   }
 
-  exit_code = match await_verdict(edit running, options.monitor()) {
+  var monitor = options.monitor()
+  exit_code = match await_verdict(edit running, edit monitor) {
     some(verdict) => intervene(edit running, verdict, plan, options.grace)
     none => see_out(edit running, options.grace)
   }
@@ -44,8 +49,12 @@ fn run(options: Options) -> u8 {
 }
 
 // Returns none if the bot's output ends or can't be passed on, or a signal arrives.
-fn await_verdict(edit running: Bot, take monitor: Monitor) -> Verdict? {
-  proved require monitor.is_all_clear()
+fn await_verdict(edit running: Bot, edit monitor: Monitor) -> Verdict? {
+  proved require monitor.is_all_clear() and monitor.output() == running.printed
+
+  // The monitor gets all that the bot has printed, once and in order, with the time of each chunk.
+  claim monitor.output() == running.printed
+  claim before Monitor.feed(_, _, now) { last Clock.monotonic returned now }
 
   while running.lost_output is none and running.relay() is some(chunk) {
     if monitor.feed(chunk, Clock.monotonic()) is some(verdict) { return verdict }
@@ -56,6 +65,7 @@ fn await_verdict(edit running: Bot, take monitor: Monitor) -> Verdict? {
 
 fn intervene(edit running: Bot, verdict: Verdict, plan: saving.Plan, grace: Duration) -> u8 {
   claim before Bot.stop(_, _) { saving.ask returned _ }
+  claim Bot.stop called
 
   outcome = saving.ask(edit running, plan)
   ending = running.stop(grace)

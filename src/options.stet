@@ -63,6 +63,15 @@ pub fn Options.save_plan(self) -> saving.Plan {
   saving.Plan { request, confirmation: @saved.map(text => copy text.trim_end()), wait: @save_wait }
 }
 
+pub spec fn Options.asks_for(self, rules: verdicts.Rules) -> Bool {
+  rules.repeats == @repeats
+    and rules.longest_loop == @longest_loop
+    and rules.wander == @wander
+    and rules.memory == @memory
+    and rules.patience == @patience
+    and rules.context == @context
+}
+
 pub fn Options.monitor(self) -> Monitor {
   rules = verdicts.Rules {
     repeats: @repeats,
