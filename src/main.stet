@@ -66,6 +66,7 @@ fn await_verdict(edit running: Bot, edit monitor: Monitor) -> Verdict? {
 fn intervene(edit running: Bot, verdict: Verdict, plan: saving.Plan, grace: Duration) -> u8 {
   claim before Bot.stop(_, _) { saving.ask returned _ }
   claim Bot.stop called
+  claim any io.print_error(text) returned _ { text.contains(report.describe(verdict)) }
 
   outcome = saving.ask(edit running, plan)
   ending = running.stop(grace)

@@ -91,6 +91,28 @@ test "an exact loop is shown with its way in" {
   })
 }
 
+test "a report's line numbers are those of a log, wherever the chunks end" {
+  output =
+    "Gate\r\n\r\nPROGRESS: lamp\n\u{1b}[m\nwait\rStairs\n\n" + "\u{1b}[31mHall\n \n".repeat(3)
+  chunks = output.bytes.chunks(each(1, 2, 3, 7, 1000))
+  var steps = List<ScriptStep>()
+  for chunk in chunks { steps += [:stdout(chunk.utf8_lossy()), :sleep(1ms)] }
+  with_bot(Script { steps: steps + [:sleep(24h)] }, () => {
+    expect run_command("--repeats 3 --patience 0s bot").stderr.starts_with("""
+
+      circles: exact loop of 1 line, repeated 3 times (lines 7 to 11)
+      Its last new progress was item "lamp", at line 3.
+
+      How it got there:
+             1  Gate
+             3  PROGRESS: lamp
+             5  wait
+             5  Stairs
+             7  (the repetition begins)
+      """)
+  })
+}
+
 test "wandering is shown with its most visited states" {
   with_bot(playing(words("a b c d e f g h i j k l l k j i h g f e d c b a c")), () => {
     result = run_command("--wander 13 --patience 0s --context 1 bot")

@@ -6,6 +6,10 @@ import ./verdicts { Verdict }
 const most_states_shown = 10
 
 pub fn describe(verdict: Verdict) -> Text {
+  // It gives the verdict's own line numbers, and its way in.
+  claim result.contains("(lines {verdict.entry.line_number} to {verdict.line_number})")
+  claim result.contains(way_in(verdict.entry))
+
   span = "lines {verdict.entry.line_number} to {verdict.line_number}"
   (headline, details) = match verdict.finding {
     :exact(found) => (
@@ -28,6 +32,12 @@ fn last_progress(last_gain: Gain?) -> Text {
 }
 
 fn way_in(entry: Entry) -> Text {
+  // Each line of the way in is shown once and in order, beside its own number.
+  claim result
+    == "How it got there:\n".bytes
+      + entry.lead_in.flat_map(line => row("{line.number}", line.text).into_bytes())
+      + row("{entry.line_number}", "(the repetition begins)").bytes
+
   var text = "How it got there:\n"
   for line in entry.lead_in { text += row("{line.number}", line.text) }
   text + row("{entry.line_number}", "(the repetition begins)")
