@@ -213,6 +213,31 @@ test "--memory is how far back a familiar line may be, and doesn't limit an exac
   })
 }
 
+test "patience runs on through a silence, and a regained item doesn't restart it" {
+  (pause, expected) = each(
+    (29s, "no report"),
+    (31s, "circles: exact loop of 1 line, repeated 22 times (lines 2 to 23)"),
+  )
+  line = "PROGRESS: lamp\n"
+  steps: List<ScriptStep> = [
+    :stdout(line.repeat(21)),
+    :sleep(20s),
+    :stdout(line),
+    :sleep(pause - 20s),
+    :stdout(line),
+  ]
+  with_bot(Script { steps }, () => { expect headline("") == expected })
+}
+
+test "--progress replaces the default pattern, and may be given twice" {
+  with_bot(playing(List.filled_by(60, at => "PROGRESS: gem {at}")), () => {
+    expect headline("--strip numbers") == "no report"
+    expect headline(`--strip numbers --progress coin{coin}`).starts_with("circles: exact loop")
+    expect headline(`--strip numbers --progress coin{coin} --progress gem{gem}`) == "no report"
+    expect headline(`--strip numbers --progress gem{gem} --progress coin{coin}`) == "no report"
+  })
+}
+
 test "a rising score is progress even when numbers are stripped, and a regained one isn't" {
   (scores, expected) = each((99, 0), (3, 124))
   with_bot(playing(List.filled_by(60, at => "score={at % scores}")), () => {
@@ -266,6 +291,12 @@ test "a save that isn't confirmed gets the whole wait, and is reported" {
     expect process.wait_for_exit(2s) == 124
     expect process.stderr()
       .ends_with("DID NOT CONFIRM it. It didn't stop in time, and was killed.\n")
+  })
+}
+
+test "progress after the request to save comes too late" {
+  with_bot(asked_to_save([:stdout("PROGRESS: lamp\n"), :sleep(24h)]), () => {
+    expect run_command("{at_once} bot").exit_code == 124 and Exec.signals == [:term]
   })
 }
 
