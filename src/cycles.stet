@@ -124,8 +124,6 @@ pub fn Tracker.completed_loops(self) -> List<Loop> {
 
   var loops = List<Loop>()
   for back, run in @runs {
-    invariant every found in loops { found.cycle.size <= back }
-
     period = back + 1
     if run >= period and run % period == 0 and not @repeats_within(period) {
       loops.push(Loop { cycle: @last_lines(period), laps: run / period + 1 })

@@ -8,10 +8,7 @@ pub proof fn laps_are_alike(lines: [Text], period: Int) {
   spec run = echo_count(lines, period)
   claim completes_lap(lines, period) == (is_in_loop(lines, period) and run % period == 0)
 
-  if run >= period and run % period == 0 {
-    earlier_lap_is_same(lines, period, run / period)
-    prove run / period * period == run
-  }
+  if run >= period and run % period == 0 { earlier_lap_is_same(lines, period, run / period) }
 }
 
 // A loop that's past its second lap was already under way a line ago.
@@ -19,12 +16,6 @@ pub proof fn loop_goes_on(lines: [Text], line: Text, period: Int) {
   spec run = echo_count(lines + [line], period)
   claim if is_in_loop(lines + [line], period) and run > period {
     is_in_loop(lines, period) and run == echo_count(lines, period) + 1
-  }
-
-  prove (lines + [line])[..lines.size] == lines
-  if run > period >= 1 {
-    end = lines.size + 1 - run
-    prove (lines + [line])[end - period..end] == lines[end - period..end]
   }
 }
 
@@ -34,10 +25,7 @@ proof fn earlier_lap_is_same(lines: [Text], period: Int, laps_ago: Int) {
   spec end = lines.size - laps_ago * period
   claim lines[end - period..end] == lines[lines.size - period..]
 
-  if laps_ago > 0 {
-    earlier_lap_is_same(lines, period, laps_ago - 1)
-    prove lines[end - period..end] == lines[end..end + period]
-  }
+  if laps_ago > 0 { earlier_lap_is_same(lines, period, laps_ago - 1) }
 }
 
 // Whether `lines[first..end]` go round a loop of `period` lines.
@@ -64,7 +52,6 @@ pub proof fn unit_of_a_lap_spreads(
   // The line at either end has a twin one lap further in, which is whole units from the line that
   // it has to equal.
   units = period / unit - 1
-  prove units * unit == period - unit
   if end > lap + period {
     unit_of_a_lap_spreads(lines, first, end - 1, period, lap, unit)
     whole_laps_apart(lines, first, end - 1, unit, end - 1 - period, units)
@@ -115,20 +102,16 @@ pub proof fn triples_settle(lines: [Text], first: Int, at: Int, end: Int, size: 
 
   decreases at
 
-  prove period <= longest
-  prove end - first >= size
   back = at - period
   if end - back >= size {
     prove is_periodic(lines, end - size, end, period)
   } else {
     earlier = shortest_triple(lines, back, 1, longest)
-    prove earlier <= longest
     if earlier < period {
       shorter_triple_recurs(lines, at, period, earlier)
     } else if earlier == period {
       triples_settle(lines, first, back, end, size, longest)
     } else {
-      prove (longest - earlier + 1) * size <= (longest - period) * size
       triples_settle(lines, first, back, back, size, longest)
     }
   }
@@ -143,12 +126,10 @@ proof fn shorter_triple_recurs(lines: [Text], end: Int, period: Int, shorter: In
   spec unit = if 3 * shorter <= 2 * period { shorter } else { period - shorter }
   claim is_periodic(lines, end - 3 * unit, end, unit)
 
-  prove every at in end - 2 * unit..end { lines[at] == lines[at - unit] } by {
-    twin = at - period
-    prove lines[at] == lines[twin] and lines[at - unit] == lines[twin - unit]
-    if 3 * shorter > 2 * period {
-      prove lines[twin] == lines[twin - period]
-        and lines[twin - unit] == lines[twin - unit - shorter]
+  // That's because a line equals the one a long lap back, and that equals the one a short lap on.
+  prove if 3 * shorter > 2 * period {
+    every at in end - period - 2 * unit..end - period {
+      lines[at] == lines[at - period] and lines[at - period] == lines[at - period + shorter]
     }
   }
 }

@@ -84,10 +84,7 @@ pub fn Splitter.feed(edit self, chunk: [u8]) -> List<Line> {
   claim lines_in(@output) == lines_in(old @output) + result.map(line => line.as_spec())
 
   var lines = List<Line>()
-  for at, byte in chunk {
-    invariant @output == old @output + chunk[..at]
-    invariant lines_in(@output) == lines_in(old @output) + lines.map(line => line.as_spec())
-
+  for byte in chunk {
     if @push(byte) is some(line) { lines.push(line) }
   }
 

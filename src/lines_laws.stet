@@ -44,15 +44,9 @@ pub proof fn silent_chunk_has_no_lines(heard: [u8], chunk: [u8], start: Int) {
 
   if chunk.size > 0 {
     shorter = heard + chunk[..chunk.size - 1]
-    prove shorter[..start] == output[..start]
-    prove shorter[start..] == output[start..][..shorter.size - start]
     silent_chunk_has_no_lines(heard, chunk[..chunk.size - 1], start)
     silence_has_no_lines(output[..start], output[start..])
     silence_has_no_lines(shorter[..start], shorter[start..])
-    prove output[..start] + output[start..] == output
-    prove shorter[..start] + shorter[start..] == shorter
-  } else {
-    prove output == heard
   }
 }
 
@@ -65,7 +59,6 @@ pub proof fn ordinary_line_is_kept(before: [u8], text: [u8]) {
   reads_ordinary(before, text)
   prove (before + text + ['\n'])[..before.size + text.size] == before + text
   prove spec_text(text).size > 0
-  prove text.count_of('\n') == 0
 }
 
 // Whether `text` fits in one piece, and has no line break or escape sequence.
@@ -84,12 +77,8 @@ proof fn reads_silence(before: [u8], silence: [u8]) {
   if silence.last() is some(byte) {
     earlier = silence[..silence.size - 1]
     reads_silence(before, earlier)
-    prove (before + silence)[..before.size + earlier.size] == before + earlier
     pending = reading(before + earlier).pending
-    spaces_are_blank(pending)
     if byte.is_space() { spaces_are_blank(pending + [byte]) }
-  } else {
-    prove before + silence == before
   }
 }
 
@@ -105,8 +94,5 @@ proof fn reads_ordinary(before: [u8], text: [u8]) {
   if text.size > 0 {
     earlier = text[..text.size - 1]
     reads_ordinary(before, earlier)
-    prove (before + text)[..before.size + earlier.size] == before + earlier
-  } else {
-    prove before + text == before
   }
 }

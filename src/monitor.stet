@@ -6,7 +6,7 @@ import ./stamps { Stripper }
 import ./verdicts { Rules, Verdict }
 import ./watch { Watch }
 
-pub type Monitor { splitter: lines.Splitter, pub readonly reader: Reader, watch: Watch }
+pub type Monitor { splitter: lines.Splitter, reader: Reader, watch: Watch }
   // The log has the output's lines, with their real numbers, and skips none.
   claim @watch.log().map(seen => seen.line.as_spec()).is_prefix_of(lines_in(@splitter.output))
   claim every seen in @watch.log() { seen == @reader.read(seen.line, seen.time) }
@@ -29,7 +29,7 @@ pub spec fn Monitor.is_all_clear(self) -> Bool {
 }
 
 // Finds a line's state and its items.
-pub type Reader { line_stripper: Stripper, item_stripper: Stripper, patterns: List<Pattern> }
+type Reader { line_stripper: Stripper, item_stripper: Stripper, patterns: List<Pattern> }
 
 fn Reader.read(self, take line: Line, time: MonotonicTime) -> Observation {
   claim result.line == line and result.time == time

@@ -10,9 +10,6 @@ pub proof fn progress_restarts_the_allowance(log: [Observation], at: Int, rules:
   }
 
   runs_begin_after_progress(log, at, rules.memory)
-  prove every period in 1..=rules.longest_loop {
-    if is_loop_due(log, rules, period) { lines_in_loop(log, period) < log.size - at }
-  }
 }
 
 // Regained items, however many and on whichever lines, don't move a verdict by a single line.
@@ -30,9 +27,6 @@ pub proof fn regaining_buys_no_time(log: [Observation], padded: [Observation], r
   }
 
   regaining_keeps_runs(log, padded, rules.memory)
-  prove every period in 1..=rules.longest_loop {
-    is_loop_due(padded, rules, period) == is_loop_due(log, rules, period)
-  }
 }
 
 // Whether `padded` is like `log`, but for lines that also declare items which the bot has had.
@@ -51,10 +45,7 @@ proof fn runs_begin_after_progress(log: [Observation], at: Int, memory: Int) {
   require 0 <= at < log.size, journal.is_progress(log[..at], log[at])
   claim since_progress(log).size < log.size - at and familiar_run(log, memory).size < log.size - at
 
-  if at < log.size - 1 {
-    prove log[..log.size - 1][..at] == log[..at]
-    runs_begin_after_progress(log[..log.size - 1], at, memory)
-  }
+  if at < log.size - 1 { runs_begin_after_progress(log[..log.size - 1], at, memory) }
 }
 
 proof fn regaining_keeps_runs(log: [Observation], padded: [Observation], memory: Int) {
@@ -69,9 +60,6 @@ proof fn regaining_keeps_runs(log: [Observation], padded: [Observation], memory:
 
   if log.size > 0 {
     last = log.size - 1
-    prove every at in 0..last { log[..last][..at] == log[..at] }
     regaining_keeps_runs(log[..last], padded[..last], memory)
-    prove journal.is_progress(padded[..last], padded[last])
-      == journal.is_progress(log[..last], log[last])
   }
 }

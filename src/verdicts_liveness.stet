@@ -37,11 +37,9 @@ pub proof fn a_loop_gets_a_verdict(
   stop = end - cycles.echo_count(since_progress(log[..end]), period) % period
   prove first + 2 * period <= used_up + 1 <= stop
   loop_is_counted(log, first, stop, end, period)
-  loop_is_counted(log, first, first + period, stop, period)
   stall_is_counted(log, first, stop)
   stalled = since_progress(log[..stop])
   lap = stalled[stalled.size - period..]
-  prove cycles.echo_count(stalled, period) % period == 0
   prove lap == states[stop - period..stop]
 
   // Either this loop is due there, or it's made of a shorter one, which is due by the end.
@@ -51,12 +49,7 @@ pub proof fn a_loop_gets_a_verdict(
       is_due_within(log, end - period, end, rules)
     }
   } by {
-    prove every at in stop - period + unit..stop { states[at] == states[at - unit] } by {
-      prove lap[at - stop + period] == lap[at - stop + period - unit]
-    }
-
     cycles.unit_of_a_lap_spreads(states, first, end, period, stop - period, unit)
-    prove 1 <= rules.repeats * unit <= rules.repeats * period
     a_loop_gets_a_verdict(log, first, end, unit, rules)
   }
 }
@@ -81,40 +74,23 @@ pub proof fn wandering_gets_a_verdict(log: [Observation], first: Int, pace: Int,
   claim if log.size >= overdue + longest * loop_size { is_due_within(log, first, log.size, rules) }
 
   states = journal.states_of(log)
-  prove has_no_progress(log, first, log.size)
   prove every end in overdue..=log.size {
     is_due(log[..end], rules) or cycles.ends_with_some_laps(since_progress(log[..end]), 3, longest)
-  } by {
-    familiar_is_counted(log, first, end, rules.memory)
-    prove log[first + rules.wander - 1 + pace].time - log[first + rules.wander - 1].time
-      >= rules.patience
-    prove has_outlasted(
-      log[..end],
-      familiar_run(log[..end], rules.memory).size,
-      rules.wander,
-      rules.patience,
-    )
   }
 
+  // With no verdict, every line would end three laps. Those settle into one loop, which gets one.
   if log.size >= overdue + longest * loop_size and not is_due_within(log, first, log.size, rules) {
     prove every end in overdue..=log.size {
       cycles.shortest_triple(states, end, 1, longest) <= longest
     } by {
-      prove not is_due(log[..end], rules)
       laps_are_in_the_log(log, end, longest)
     }
 
-    shortest = cycles.shortest_triple(states, log.size, 1, longest)
-    prove loop_size >= 0 and shortest <= longest
-    prove (longest - shortest + 1) * loop_size <= longest * loop_size
     cycles.triples_settle(states, overdue, log.size, log.size, loop_size, longest)
     prove every end in overdue + loop_size..=log.size {
       every period in 1..=longest { not cycles.is_periodic(states, end - loop_size, end, period) }
     } by {
       if cycles.is_periodic(states, end - loop_size, end, period) {
-        used_up = end - loop_size + rules.repeats * period - 1
-        prove 1 <= rules.repeats * period <= rules.repeats * longest
-        prove log[used_up + pace].time - log[used_up].time >= rules.patience
         a_loop_gets_a_verdict(log, end - loop_size, end, period, rules)
       }
     }
@@ -141,10 +117,7 @@ proof fn stall_is_counted(log: [Observation], first: Int, end: Int) {
     stalled == since_progress(log[..end - 1]) + [log[end - 1].state]
   }
 
-  if end > first {
-    prove log[..end][..end - 1] == log[..end - 1]
-    stall_is_counted(log, first, end - 1)
-  }
+  if end > first { stall_is_counted(log, first, end - 1) }
 }
 
 proof fn loop_is_counted(log: [Observation], first: Int, middle: Int, end: Int, period: Int) {
@@ -152,23 +125,7 @@ proof fn loop_is_counted(log: [Observation], first: Int, middle: Int, end: Int, 
   require has_no_progress(log, first, end), first + period <= middle <= end
   claim lines_in_loop(log[..end], period) == lines_in_loop(log[..middle], period) + end - middle
 
-  if end > middle {
-    loop_is_counted(log, first, middle, end - 1, period)
-    stall_is_counted(log, first, end)
-    stalled = since_progress(log[..end])
-    prove stalled[..stalled.size - 1] == since_progress(log[..end - 1])
-    prove stalled[stalled.size - 1] == stalled[stalled.size - 1 - period]
-  }
-}
-
-proof fn familiar_is_counted(log: [Observation], first: Int, end: Int, memory: Int) {
-  require is_all_familiar(log, first, end, memory)
-  claim familiar_run(log[..end], memory).size >= end - first
-
-  if end > first {
-    prove log[..end][..end - 1] == log[..end - 1]
-    familiar_is_counted(log, first, end - 1, memory)
-  }
+  if end > middle { loop_is_counted(log, first, middle, end - 1, period) }
 }
 
 proof fn laps_are_in_the_log(log: [Observation], end: Int, longest: Int) {
@@ -178,14 +135,4 @@ proof fn laps_are_in_the_log(log: [Observation], end: Int, longest: Int) {
   claim cycles.shortest_triple(states, end, 1, longest) <= longest
 
   stall_is_counted(log, end, end)
-  stalled = since_progress(log[..end])
-  prove every period in 1..=longest {
-    if cycles.echo_count(stalled, period) >= 2 * period {
-      cycles.is_periodic(states, end - 3 * period, end, period)
-    }
-  } by {
-    prove every at in end - 2 * period..end { states[at] == states[at - period] } by {
-      prove stalled[at - end + stalled.size] == stalled[at - end + stalled.size - period]
-    }
-  }
 }

@@ -145,15 +145,11 @@ fn follow_loops(
         or identical(suspects.get(period), (old suspects).get(period))
     }
 
-    period = found.cycle.size
-    prove follows(old suspects, period, earlier, rules)
-    prove identical(suspects.get(period), (old suspects).get(period))
     follow_loop(edit suspects, found, seen, past, rules)
   }
 
   prove every period in 1..=rules.longest_loop { follows(suspects, period, past.log, rules) } by {
     if not cycles.completes_lap(states, period) {
-      prove identical(suspects.get(period), (old suspects).get(period))
       mid_lap_needs_no_change(old suspects, period, earlier, seen, rules)
     }
   }
@@ -207,7 +203,6 @@ proof fn mid_lap_needs_no_change(
   claim follows(suspects, period, log + [seen], rules)
 
   cycles.laps_are_alike(states, period)
-  cycles.loop_goes_on(since_progress(log), seen.state, period)
   prove (rules.repeats - 1) * period % period == 0
 }
 
