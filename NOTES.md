@@ -18,6 +18,8 @@
 5. My bot is never stopped for being quiet.
 6. A bot that's going in circles is asked to save before it's stopped, and none of its processes
    is left running.
+7. A bot that keeps going in circles is stopped in the end.
+8. The wandering, the way in and the line numbers that I'm shown are the real ones.
 
 ## Other rules that a user would notice
 - The bot's output and errors go to one terminal, so that it prints each line at once. Both come
@@ -32,9 +34,12 @@
 - A pattern matches anywhere in a line. The item runs to the first match of the text after the
   braces, or else to the end of the line. `--progress` replaces the default pattern.
 - An item's name loses its timestamps and counters, so `PROGRESS: step 5` and `PROGRESS: step 6` are
-  one item. `--progress 'step {step}'` tells them apart. `--strip numbers` doesn't apply to items.
+  one item. `--progress 'step {step}'` tells them apart. `--strip numbers` doesn't apply to items,
+  and with `--strip times` they keep their counters.
 - Once the bot has been asked to save, it's stopped even if it then makes progress or doesn't
   confirm the save. Any output that's read after the request can confirm it.
 - `--save-signal` goes to the command alone, so a script that starts the bot should `exec` it.
 - SIGINT, SIGTERM, SIGHUP or lost output stops the bot in the usual way, but with no request to save.
-- When the bot exits by itself, any process that it left behind is killed.
+  Under `nohup`, SIGHUP is ignored.
+- When the bot exits by itself, any process that it left behind is killed, and a line on standard
+  error says so.

@@ -63,21 +63,52 @@ input. It has `--save-wait` (10s) to save, or until it prints the text of `--sav
 SIGTERM, and after `--grace` (5s) it's killed, with every process that it started.
 
 ## What's proved
-Here a line is one that has been split off and stripped.
-- A loop in a verdict was just printed, back to back, at least `--repeats` times since the last new
-  progress, and isn't a shorter loop written out several times.
-- At each line, the search finds every loop that has just finished its second or a later lap.
+These hold for any output, however it's cut into chunks, from the bytes that are read from the bot
+to the verdict that it's stopped for, and by the numbers in the parsed options. They take each
+line's stripped text and its items as given, and don't rule out a panic.
+
+**Every verdict is true** (src/verdicts.stet).
+- A reported loop was just printed, back to back, as many times as the verdict says, which is at
+  least `--repeats`, and all since the last new progress. It isn't a shorter loop written out
+  several times.
+- Reported wandering is at least `--wander` lines in a row with no new progress, each of which was
+  among the `--memory` lines before it. The verdict's counts of visits are exact.
+- In both, `--patience` has passed since the line that used up the allowance.
+- The way in, the last new progress and all the line numbers are the real ones. The report has the
+  numbers of the first and last lines, and a row for each line of the way in, in order.
+
+**A verdict does come** (src/verdicts_liveness.stet), supposing that the clock never goes back.
+- A loop of up to `--longest-loop` lines with no new progress, which has had its laps and its
+  patience, gets one within a lap.
+- Wandering that has had its lines and its patience gets one at once, unless the output ends with
+  three laps of a loop. Hopping from loop to loop only delays it: if every N lines in a row take
+  at least the patience, and L is `--longest-loop`, it comes by the time that
+  `--wander` + N + L × ((`--repeats` + 1) × L + N) familiar lines have gone by.
+
+**Only new progress buys time** (src/verdicts_laws.stet).
 - A line with a new item gets no verdict, and clears all laps, familiar lines in a row and timers.
-- No item is forgotten, and a line that only regains items is added to the search for loops like
-  any other.
-- Without new output there's no verdict. The bot is only asked to save after one, and is then not
-  stopped until the step that asks it has finished.
+- No item is forgotten. Regaining one leaves the laps, the count of familiar lines and the patience
+  just as the same line would if it declared nothing, so the verdict comes at the same line.
+
+**Silence is never a loop** (src/lines_laws.stet).
+- Without new output there's no verdict. From the start of a line, any amount of white space, line
+  breaks and colors gets no verdict, and adds no laps or familiar lines.
+- A line of plain text under 16 KiB is read as it was printed, apart from white space at its end.
+
+**Stopping** (src/main.stet). The bot is only asked to save after a verdict. Every verdict leads to
+the step that asks it, and once that has finished, to the step that stops it, and to the report.
 
 ## What's only tested
-Splitting and stripping lines, and finding items in them. When a verdict comes, including all of
-wandering and patience, which are compared with a plain version on 5,000 random walks. The report's
-wording. All that touches the system: src/main.tests has scripted bots, and test/ has real
-processes, terminals and signals, and a night of a million lines.
+- Parsing the command line, stripping lines, and finding items in them.
+- Dropping window titles and cursor movements, and colors from a line that has text too. Cutting a
+  very long line into pieces.
+- The rest of the report's wording, including how it shows the loop, the visits, the last progress
+  and each row.
+- All that touches the system, such as reading the output, delivering the request to save, and
+  leaving no process running. src/main.tests has scripted bots, and test/ has real processes,
+  helpers, terminals and signals, and a night of a million lines.
+
+Verdicts are also compared with a plain version's on 5,000 random walks.
 
 Measured by hand, it handles about 800,000 short lines a second in under 15 MB. Output with no line
 breaks at all took 370 MB. Memory grows over the night only with the number of different items.
