@@ -26,6 +26,7 @@ fn run(options: Options) -> u8 {
   }
 
   // It's judged by the numbers that the user gave, and no verdict is ignored.
+  claim after Bot.start(_, _, _) returned _ { await_verdict called }
   claim before Monitor.feed(judge, _, _) { options.asks_for(judge.rules()) }
   claim after Monitor.feed(_, _, _) returned some(_) { intervene called }
 
@@ -55,6 +56,9 @@ fn await_verdict(edit running: Bot, edit monitor: Monitor) -> Verdict? {
   // The monitor gets all that the bot has printed, once and in order, with the time of each chunk.
   claim monitor.output() == running.printed
   claim before Monitor.feed(_, _, now) { last Clock.monotonic returned now }
+
+  // It keeps watching for as long as there's output to pass on.
+  claim result is not none or running.lost_output is not none or last Bot.relay returned none
 
   while running.lost_output is none and running.relay() is some(chunk) {
     if monitor.feed(chunk, Clock.monotonic()) is some(verdict) { return verdict }
