@@ -27,6 +27,26 @@ stop() {
   [ -e cleaned_up ] || complain "no time to clean up: $1"
 }
 
-stop 'python3 bot.py; echo over'
+for place in '' 'setsid -w'; do
+  bot="$place python3 bot.py"
+  stop "exec $bot"
+  stop "$bot; echo over"
+  stop "$bot | cat"
+  stop "$bot & wait"
+  stop "sh -c '$bot; echo over'; echo over"
+done
+
+# A helper that's still writing the bot's log when the bot ends gets to finish.
+seq 1000 > expected
+for place in '' 'setsid -w'; do
+  for ending in '0 exit 0' '3 exit 3' '137 kill -9 $$'; do
+    rm -f log
+    script="exec > >($place sh -c 'sleep 0.3; tee log'); seq 1000; ${ending#* }"
+    code=0
+    timeout 60 "$PROGRAM" --grace 30s bash -c "$script" > out 2> err || code=$?
+    [ $code = "${ending%% *}" ] || complain "exit code $code: $script"
+    cmp -s expected log && cmp -s expected out && [ ! -s err ] || complain "lost output: $script"
+  done
+done
 
 exit $status
