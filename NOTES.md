@@ -41,5 +41,6 @@
 - `--save-signal` goes to the command alone, so a script that starts the bot should `exec` it.
 - SIGINT, SIGTERM, SIGHUP or lost output stops the bot in the usual way, but with no request to save.
   Under `nohup`, SIGHUP is ignored.
-- When the bot exits by itself, any process that it left behind is killed, and a line on standard
-  error says so.
+- When the bot exits by itself, any process that it left behind has `--grace` to finish. Then it's
+  killed, and a line on standard error says so.
+- The bot's parent is a second copy of circles, which `ps` shows as /proc/self/exe.

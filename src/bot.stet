@@ -2,24 +2,22 @@
 import exec
 import io
 import net
-import system
 import tasks
-import unix
+import ./leader
 
 const chunk_bytes = 65_536
 
 // Dropping a Bot kills it, and every process that it has started.
 pub type Bot {
-  child: exec.Child,
+  child: exec.Child,  // Its leader, which exits as it does.
   output: net.ConnId,
   pub readonly lost_output: io.Error? = none,  // Why its output is no longer passed on.
   pub readonly printed: ProofOnly<List<u8>> = proof_only([]),  // All that has been read of it.
 }
 
-pub type StartFailure = not_runnable | failed(system.FsError)
-
-// Unless `reserves_input` keeps it for `send`, the bot reads this program's standard input.
-pub fn Bot.start(program: Setting, arguments: [Text], reserves_input: Bool) -> Bot {
+// Starts the bot that the command line names. Unless `reserves_input` keeps it for `send`, the bot
+// reads this program's standard input. Whatever it leaves behind gets `grace` to finish.
+pub fn Bot.start(reserves_input: Bool, grace: Duration) -> Bot {
   // On a pipe, most programs hold their output back until they have some kilobytes of it. So the
   // bot gets a terminal, which is set to pass on its bytes unchanged.
   var modes = exec.TerminalModes {}
@@ -33,20 +31,15 @@ pub fn Bot.start(program: Setting, arguments: [Text], reserves_input: Bool) -> B
   options = exec.Start {
     input: if reserves_input { :pipe } else { :inherit },
     output: :terminal,
-    error: :terminal,
+    error: :inherit,  // This is for the leader's own errors. The bot's go to the terminal.
     terminal_modes: modes,
     columns,
     rows,
-    group: :tree(0s),
+    group: :tree(grace),
     passes_inherited_fds: true,
   }
 
-  child = match exec.start(exec.any_program(program, arguments), options) {
-    :started(started) => started
-    :not_runnable => fail StartFailure.not_runnable
-    :failed(cause) => fail StartFailure.failed(cause)
-  }
-
+  child = leader.start(options)
   output = Exec.stream(child, :output) else panic("the output is a terminal")
   Bot { child, output }
 }
@@ -74,11 +67,7 @@ pub fn Bot.wait_for_exit(
   deadline: MonotonicTime = MonotonicTime.distant_future(),
 ) -> u8? {
   while @relay(deadline) is not none {}
-  match tasks.limit_waits(deadline - Clock.monotonic(), () => exec.wait_for_end(@child)) {
-    :exited(code) => u8(code)
-    :killed(signal) => u8(128 + signal)
-    :gone | :timed_out => none
-  }
+  leader.exit_code(tasks.limit_waits(deadline - Clock.monotonic(), () => exec.wait_for_end(@child)))
 }
 
 // Writes to the bot's input, and returns whether all of `text` went in by the deadline.
@@ -88,10 +77,9 @@ pub fn Bot.send(self, text: Str, deadline: MonotonicTime) -> Bool {
   tasks.limit_waits(deadline - Clock.monotonic(), () => Net.write(input, text)) is :sent
 }
 
-// Signals the bot, and returns whether that worked. Its helpers are left out, since a signal that
-// they don't expect would end them.
-pub fn Bot.signal(self, kind: unix.SignalKind) -> Bool {
-  not Exec.has_ended(@child) and Exec.signal(@child, kind, group: false) is :done
+// Has the leader send the bot its signal to save, and returns whether that worked.
+pub fn Bot.signal_to_save(self) -> Bool {
+  not Exec.has_ended(@child) and Exec.signal(@child, leader.save_request, group: false) is :done
 }
 
 pub table Ending | description: Str {

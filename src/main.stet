@@ -3,6 +3,7 @@ import cli
 import io
 import sockets
 import ./bot { Bot }
+import ./leader
 import ./monitor { Monitor }
 import ./options { Options }
 import ./report
@@ -26,17 +27,13 @@ fn run(options: Options) -> u8 {
   }
 
   // It's judged by the numbers that the user gave, and no verdict is ignored.
-  claim after Bot.start(_, _, _) returned _ { await_verdict called }
+  claim after Bot.start(_, _) returned _ { await_verdict called }
   claim before Monitor.feed(judge, _, _) { options.asks_for(judge.rules()) }
   claim after Monitor.feed(_, _, _) returned some(_) { intervene called }
 
   plan = options.save_plan()
   reserves_input = plan.request is :lines(_)
-  var running = Bot.start(
-    options.command.setting(),
-    options.arguments.texts(),
-    reserves_input,
-  ) catch failure {
+  var running = Bot.start(reserves_input, options.grace) catch failure {
     return report_start_failure(options.command.text(), failure)
   }
 
@@ -90,7 +87,14 @@ fn see_out(edit running: Bot, grace: Duration) -> u8 {
   failure_code
 }
 
-fn report_start_failure(program: Str, failure: bot.StartFailure) -> u8 {
+fn lead(options: Options) -> u8 {
+  save_signal = options.save_signal?.kind
+  leader.run(options.command.setting(), options.arguments.texts(), save_signal) catch failure {
+    report_start_failure(options.command.text(), failure)
+  }
+}
+
+fn report_start_failure(program: Str, failure: leader.StartFailure) -> u8 {
   match failure {
     :not_runnable => io.report(not_runnable_code, "circles: {program} isn't a program")
     :failed(cause) => {
@@ -107,6 +111,8 @@ fn report_lost_output(e: io.Error) -> u8 {
 
 fn main() -> u8 {
   options = cli.read<Options>("circles") catch e { return cli.report(e) }
+  if leader.is_this_process() { return lead(options) }
+
   (exit_code, received) =
     sockets.until_signal([:int, :term, :hup], options.grace + 5s, () => run(options))
   if received is some(signal) { Signals.exit_with_signal(signal) }

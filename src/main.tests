@@ -5,9 +5,16 @@ import server/scenarios { CommandResult, run_command, start_command }
 
 with scenarios
 
+const this_program = "/proc/self/exe"
+const as_leader = "CIRCLES_IS_LEADER=1"
+
+// The simulated machine has no job control, so the script plays the leader too. test/ has real
+// ones.
 fn with_bot(script: Script, scene: fn()) {
+  ready: List<ScriptStep> = [:stderr("\n")]
   scenarios.run(main, autostart: false, () => {
     Exec.only_scripts = true
+    Exec.register(this_program, Script { ..script, steps: ready + script.steps })
     Exec.register("bot", script)
     scene()
   })
@@ -16,15 +23,16 @@ fn with_bot(script: Script, scene: fn()) {
 test "a bot's arguments, output and exit code pass through" {
   with_bot(Script { steps: [:stdout("Hall\n"), :sleep(1h), :stdout("Bye")], code: 3 }, () => {
     expect run_command("bot --grace x") == CommandResult { exit_code: 3, stdout: "Hall\nBye" }
-    expect Exec.calls.last() == ["bot", "--grace", "x"]
+    expect Exec.calls.last() == [this_program, "bot", "--grace", "x"]
   })
 }
 
 test "a bot that can't be started is reported" {
   with_bot(Script { runnable: false }, () => {
-    expect run_command("bot")
+    expect run_command("{as_leader} bot --grace x")
       == CommandResult { exit_code: 126, stderr: "circles: bot isn't a program\n" }
-    expect run_command("bat") == CommandResult {
+    expect Exec.calls.last() == ["bot", "--grace", "x"]
+    expect run_command("{as_leader} bat") == CommandResult {
       exit_code: 127,
       stderr: "circles: can't run bat: no such file or folder\n",
     }

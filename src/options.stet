@@ -55,7 +55,7 @@ pub table SaveSignal | kind: unix.SignalKind {
 
 pub fn Options.save_plan(self) -> saving.Plan {
   request: saving.Request = match @save_signal {
-    some(signal) => :signal(signal.kind)
+    some(_) => :signal
     none => :lines(if @save_line.is_empty() { ["save"] } else { @save_line })
   }
 

@@ -1,10 +1,9 @@
 // Asks the bot for a saved game, and gives it time to make one.
-import unix
 import ./bot { Bot }
 import ./lines
 
 // How the bot is asked: by lines on its standard input, or by a signal.
-pub type Request = lines(List<Text>) | signal(unix.SignalKind)
+pub type Request = lines(List<Text>) | signal
 
 // `confirmation` is text that the bot prints once it has saved.
 pub data Plan { request: Request, confirmation: Text?, wait: Duration }
@@ -16,7 +15,7 @@ pub fn ask(edit running: Bot, plan: Plan) -> Outcome {
   deadline = Clock.monotonic() + plan.wait
   is_delivered = match plan.request {
     :lines(texts) => running.send(texts.join("\n") + "\n", deadline)
-    :signal(kind) => running.signal(kind)
+    :signal => running.signal_to_save()
   }
 
   if not is_delivered { return :undelivered }

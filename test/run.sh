@@ -34,6 +34,12 @@ expect_exit 7 sh -c 'echo one; echo two >&2; echo three; exit 7'
 printf 'one\ntwo\nthree\n' | cmp - out
 expect_exit 137 sh -c 'kill -9 $$'
 
+echo 'The bot is the job in the foreground of its terminal, and may be circles itself.'
+expect_exit 0 python3 -c 'import os, time; time.sleep(0.5); assert os.tcgetpgrp(1) == os.getpid()'
+expect_exit 0 sh -c 'stty -echo < /dev/tty; exec > /dev/null 2>&1; sleep 0.2; echo Hall > /dev/tty'
+expect_text out Hall
+expect_exit 124 "$PROGRAM" --patience 0s --save-wait 10ms yes
+
 echo 'A bot that closes its output is still waited for.'
 expect_exit 5 sh -c 'exec > /dev/null 2>&1; sleep 0.3; exit 5'
 
@@ -48,7 +54,7 @@ kill -0 $(cat in_group own_session orphan) && exit "$1"
 exit 99
 SH
 for own_code in 0 4; do
-  expect_exit $own_code sh leaver.sh $own_code
+  expect_exit $own_code --grace 200ms sh leaver.sh $own_code
   for helper in in_group own_session orphan; do
     is_gone $helper || fail "the helper $helper is still running"
   done
@@ -56,6 +62,7 @@ done
 
 echo 'A bot that cannot be started is reported.'
 expect_exit 127 ./missing
+expect_text err "circles: can't run ./missing: no such file or folder"
 expect_exit 126 ./noise
 
 echo 'A signal ends the bot, and a helper that has left its session.'
