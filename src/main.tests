@@ -302,6 +302,14 @@ test "a save that isn't confirmed gets the whole wait, and is reported" {
   })
 }
 
+test "what was printed before the request doesn't confirm the save" {
+  earlier = "Hall\n".repeat(14_000) + "Saved\n"
+  with_bot(Script { steps: [:stdout(earlier), :read_until("save\n"), :sleep(24h)] }, () => {
+    result = run_command("{at_once} --saved Saved bot")
+    expect result.stderr.ends_with("DID NOT CONFIRM it. It was stopped.\n")
+  })
+}
+
 test "progress after the request to save comes too late" {
   with_bot(asked_to_save([:stdout("PROGRESS: lamp\n"), :sleep(24h)]), () => {
     expect run_command("{at_once} bot").exit_code == 124 and Exec.signals == [:term]
