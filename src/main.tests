@@ -310,6 +310,25 @@ test "what was printed before the request doesn't confirm the save" {
   })
 }
 
+test "however much is waiting, only what's printed after the request confirms it" {
+  backlog = "Hall\n".repeat(each(2, 13_107, 40_000))
+  cut = each(0..="Saved\n".size)
+  steps: List<ScriptStep> = [
+    :stdout(backlog + "Saved\n"[..cut]),
+    :read_until("save\n"),
+    :sleep(2s),
+    :stdout("Saved\n"[cut..]),
+    :sleep(24h),
+  ]
+  with_bot(Script { steps }, () => {
+    process = start_command("{at_once} --saved Saved bot")
+    expect process.wait_for_exit(1s) is none and Exec.signals.is_empty()
+    expect process.wait_for_exit(1m) == 124
+    expect process.stderr().contains("confirmed that it had") == (cut == 0)
+    expect process.stdout() == backlog + "Saved\n"
+  })
+}
+
 test "progress after the request to save comes too late" {
   with_bot(asked_to_save([:stdout("PROGRESS: lamp\n"), :sleep(24h)]), () => {
     expect run_command("{at_once} bot").exit_code == 124 and Exec.signals == [:term]

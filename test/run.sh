@@ -125,6 +125,22 @@ for request in --save-line=save --save-signal=usr1; do
   expect_text err 'confirmed that it had. It was stopped.'
 done
 
+echo 'An earlier save that is still waiting in the terminal confirms nothing.'
+cat > autosaver.py <<'PYTHON'
+import os, time
+
+os.write(1, b"Hall\n" * 1500 + b"Game saved\n")
+open("printed", "w").close()
+time.sleep(100)
+PYTHON
+# The reader starts with a full pipe, so the request can't come before the bot has printed it all.
+{
+  python3 -c 'import fcntl, os; os.write(1, b"." * fcntl.fcntl(1, fcntl.F_GETPIPE_SZ))'
+  "$PROGRAM" --patience 0s --save-wait 500ms --saved 'Game saved' python3 autosaver.py 2> err
+} | { eventually test -e printed; cat > out; }
+expect_text out 'Game saved'
+expect_text err 'DID NOT CONFIRM'
+
 echo 'With --save-signal, the bot reads the standard input.'
 echo north | expect_exit 0 --save-signal usr1 cat
 expect_text out north
