@@ -37,7 +37,7 @@
   one item. `--progress 'step {step}'` tells them apart. `--strip numbers` doesn't apply to items,
   and with `--strip times` they keep their counters.
 - Once the bot has been asked to save, it's stopped even if it then makes progress or doesn't
-  confirm the save. Any output that's read after the request can confirm it.
+  confirm the save. Any output that's printed after the request can confirm it, and none before.
 - `--save-signal` goes to the command alone, so a script that starts the bot should `exec` it.
 - SIGINT, SIGTERM, SIGHUP or lost output stops the bot in the usual way, but with no request to save.
   Under `nohup`, SIGHUP is ignored.

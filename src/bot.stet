@@ -7,6 +7,9 @@ import ./leader
 
 const chunk_bytes = 65_536
 
+// More than a terminal holds. A bot that never pauses would otherwise have an endless backlog.
+const most_backlog_bytes = 1 << 20
+
 // Dropping a Bot kills it, and every process that it has started.
 pub type Bot {
   child: exec.Child,  // Its leader, which exits as it does.
@@ -53,11 +56,25 @@ pub fn Bot.relay(edit self, deadline: MonotonicTime = MonotonicTime.distant_futu
   :ok(_) =
     tasks.limit_waits(time_left, () => Net.read(@output, edit chunk, chunk_bytes)) else return none
   @printed = proof_only(@printed + chunk)
+  @pass_on(chunk)
+  chunk
+}
+
+// Returns what the bot has printed already, without waiting. The caller has to pass it on.
+pub fn Bot.read_backlog(edit self) -> List<u8> {
+  var backlog = List<u8>()
+  while backlog.size < most_backlog_bytes
+    and Net.read_some(@output, edit backlog, chunk_bytes) is :ok(count)
+    and count > 0 {}
+  @printed = proof_only(@printed + backlog)
+  backlog
+}
+
+// Copies the bot's output to standard output, which takes as long as its reader does.
+pub fn Bot.pass_on(edit self, chunk: [u8]) {
   if @lost_output is none {
     io.write_stdout(chunk) catch e { @lost_output = e }
   }
-
-  chunk
 }
 
 // Relays its output until the bot and its descendants have ended, and returns its exit code as a

@@ -13,11 +13,15 @@ pub type Outcome = confirmed | unconfirmed | unchecked | undelivered | exited(u8
 
 pub fn ask(edit running: Bot, plan: Plan) -> Outcome {
   deadline = Clock.monotonic() + plan.wait
+
+  // The backlog can't confirm the save. It's passed on afterward, so that no more can build up.
+  backlog = running.read_backlog()
   is_delivered = match plan.request {
     :lines(texts) => running.send(texts.join("\n") + "\n", deadline)
     :signal => running.signal_to_save()
   }
 
+  running.pass_on(backlog)
   if not is_delivered { return :undelivered }
   if plan.confirmation is some(text) and await_text(edit running, text, deadline) {
     return :confirmed
