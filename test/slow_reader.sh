@@ -1,0 +1,45 @@
+#!/bin/sh
+# A reader that pauses for longer than any of the waits still gets all the output, and a true report.
+set -eu
+
+# It prints so many bytes as it saves, and so many as it ends.
+cat > bot.py <<'PYTHON'
+import os, signal, sys, time
+
+saving_bytes, ending_bytes = map(int, sys.argv[1:])
+
+def end(*_):
+    os.write(1, b"z" * ending_bytes + b"Goodbye\n")
+    os._exit(0)
+
+signal.signal(signal.SIGTERM, end)
+os.write(1, b"Hall\nHall\n")
+sys.stdin.readline()
+os.write(1, b"." * saving_bytes + b"Game saved\n")
+time.sleep(100)
+PYTHON
+
+cat > reader.py <<'PYTHON'
+import fcntl, os, subprocess, sys, time
+
+saving_bytes, ending_bytes = map(int, sys.argv[1:])
+near_end, far_end = os.pipe()
+fcntl.fcntl(near_end, fcntl.F_SETPIPE_SZ, 4096)
+options = "--repeats 2 --patience 0s --save-wait 1.5s --grace 1.5s --saved saved".split()
+command = [os.environ["PROGRAM"], *options, "python3", "bot.py", *sys.argv[1:]]
+circles = subprocess.Popen(command, stdout=far_end, stderr=subprocess.PIPE, text=True)
+os.close(far_end)
+
+output = b""
+while chunk := os.read(near_end, 4096):
+    output += chunk
+    time.sleep(2)
+
+ending = circles.communicate()[1].splitlines()[-1]
+print(sys.argv[1:], len(output), ending)
+assert output == b"Hall\nHall\n%bGame saved\n%bGoodbye\n" % (b"." * saving_bytes, b"z" * ending_bytes)
+assert ending == "The bot was asked to save, and confirmed that it had. It was stopped."
+assert circles.returncode == 124
+PYTHON
+
+python3 reader.py 0 9000
