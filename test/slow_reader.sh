@@ -42,4 +42,15 @@ assert ending == "The bot was asked to save, and confirmed that it had. It was s
 assert circles.returncode == 124
 PYTHON
 
-python3 reader.py 0 9000
+# 9,000 bytes take more than two reads, and fit in the terminal, so the bot itself isn't held up.
+readers=
+for saving_bytes in 0 5000 9000; do
+  for ending_bytes in 0 5000 9000; do
+    python3 reader.py $saving_bytes $ending_bytes &
+    readers="$readers $!"
+  done
+done
+
+status=0
+for reader in $readers; do wait $reader || status=1; done
+exit $status
