@@ -84,7 +84,10 @@ pub fn Bot.wait_for_exit(
   deadline: MonotonicTime = MonotonicTime.distant_future(),
 ) -> u8? {
   while @relay(deadline) is not none {}
-  leader.exit_code(tasks.limit_waits(deadline - Clock.monotonic(), () => exec.wait_for_end(@child)))
+
+  // A slow reader may have kept us past the deadline, while the bot ended in good time.
+  time_left = if Exec.has_ended(@child) { forever } else { deadline - Clock.monotonic() }
+  leader.exit_code(tasks.limit_waits(time_left, () => exec.wait_for_end(@child)))
 }
 
 // Writes to the bot's input, and returns whether all of `text` went in by the deadline.
@@ -112,8 +115,7 @@ pub fn Bot.stop(edit self, grace: Duration) -> Ending {
     ending = @terminate(grace)
 
     // Its last words may still be in the terminal.
-    deadline = Clock.monotonic() + 1s
-    while @relay(deadline) is not none {}
+    @pass_on(@read_backlog())
     ending
   })
 }

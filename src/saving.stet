@@ -35,11 +35,18 @@ fn await_text(edit running: Bot, text: Str, deadline: MonotonicTime) -> Bool {
   // This starts afresh, so that nothing which was read before the request can confirm it.
   var splitter = lines.Splitter.new()
   while running.relay(deadline) is some(chunk) {
-    if splitter.feed(chunk).any(line => line.text.contains(text)) { return true }
-    if splitter.unfinished().contains(text) { return true }
+    if completes(edit splitter, chunk, text) { return true }
   }
 
-  false
+  // If a slow reader kept us past the deadline, it may be waiting in the terminal.
+  backlog = running.read_backlog()
+  running.pass_on(backlog)
+  completes(edit splitter, backlog, text)
+}
+
+// Feeds `chunk` to `splitter`, and returns whether that has brought all of `text`.
+fn completes(edit splitter: lines.Splitter, chunk: [u8], text: Str) -> Bool {
+  splitter.feed(chunk).any(line => line.text.contains(text)) or splitter.unfinished().contains(text)
 }
 
 pub fn Outcome.description(self) -> Text {
