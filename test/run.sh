@@ -80,6 +80,27 @@ for signal in TERM HUP KILL; do
   eventually is_gone helper
 done
 
+echo 'A signal loses none of the output of a bot that never pauses.'
+cat > chatter.py <<'PYTHON'
+import os, signal
+
+signal.pthread_sigmask(signal.SIG_BLOCK, {signal.SIGTERM})
+count = 1
+while not signal.sigpending():
+    os.write(1, b"Room %d\n" % count)
+    count += 1
+os.write(1, b"Goodbye at line %d\n" % count)
+PYTHON
+for signal in TERM HUP INT TERM HUP INT TERM HUP INT TERM HUP INT; do
+  rm -f out
+  env --default-signal "$PROGRAM" python3 chatter.py > out 2> err &
+  wrapper=$!
+  eventually test -s out
+  kill -s $signal $wrapper
+  ! wait $wrapper || fail "SIG$signal gave exit code 0"
+  expect_text out "Goodbye at line $(wc -l < out)"
+done
+
 echo 'Under nohup, a hangup leaves the bot playing.'
 nohup "$PROGRAM" sh -c \
   'echo Hall; until [ -e hung_up ]; do sleep 0.1; done; sleep 0.3; echo Attic' > night 2> err &
