@@ -41,6 +41,7 @@
 - `--save-signal` goes to the command alone, so a script that starts the bot should `exec` it.
 - SIGINT, SIGTERM, SIGHUP or lost output stops the bot in the usual way, but with no request to save.
   Under `nohup`, SIGHUP is ignored.
+- After such a signal, output is lost, with a message, if its reader is stalled for over 2 seconds.
 - When the bot exits by itself, any process that it left behind has `--grace` to finish. Then it's
   killed, and a line on standard error says so.
 - The bot's parent is a second copy of circles, which `ps` shows as /proc/self/exe.

@@ -73,8 +73,22 @@ pub fn Bot.read_backlog(edit self) -> List<u8> {
 // Copies the bot's output to standard output, which takes as long as its reader does.
 pub fn Bot.pass_on(edit self, chunk: [u8]) {
   if @lost_output is none {
-    io.write_stdout(chunk) catch e { @lost_output = e }
+    write_despite_signal(chunk) catch e { @lost_output = e }
   }
+}
+
+// A signal cancels a write, so that a stalled reader can't keep the bot from being stopped. A
+// reader that's still there gets a little time to take the rest.
+fn write_despite_signal(chunk: [u8]) {
+  written = match Stdout.write_unbuffered(chunk, more_ms: 0) {
+    :done => return
+    :torn(count) => count
+    :canceled | :timed_out => 0
+    :failed(cause) => fail io.error("standard output", cause)
+    :malformed => fail io.error("standard output", :other)
+  }
+
+  tasks.uncanceled(2s, () => io.write_stdout(chunk[written..]))
 }
 
 // Relays its output until the bot and its descendants have ended, and returns its exit code as a
