@@ -13,6 +13,10 @@ test "colors and titles are dropped" {
   expect split("\u{1b}[2J\nHall\u{1b}[3\nAttic\u{1b}\n") == ["2 Hall", "3 Attic"]
 }
 
+test "the color reset of tmux, screen and the Linux console is dropped whole" {
+  expect split("\u{1b}[1mPROGRESS\u{1b}[m\u{f}: lamp\n") == ["1 PROGRESS: lamp"]
+}
+
 test "lines that differ only in invalid bytes stay different" {
   var splitter = Splitter.new()
   lines = splitter.feed([0xe8, '\n', 0xe9, '\n'])

@@ -162,7 +162,7 @@ test "silence isn't a loop, even after a burst that used up the allowance" {
 }
 
 test "blank lines and colors are silence, however many there are" {
-  quiet = each("\n", " \t\r\n", "\u{1b}[1;31m \u{1b}[m\n", "\u{1b}[31m")
+  quiet = each("\n", " \t\r\n", "\u{1b}[1;31m \u{1b}[m\n", "\u{1b}[31m", "\u{1b}[m\u{f}\n")
   with_bot(Script { steps: [:stdout("Hall\n"), :stdout(quiet.repeat(40_000)), :sleep(1m)] }, () => {
     expect start_command("{at_once} --wander 1 bot").wait_for_exit(1h) == 0
   })
