@@ -17,6 +17,22 @@ test "the color reset of tmux, screen and the Linux console is dropped whole" {
   expect split("\u{1b}[1mPROGRESS\u{1b}[m\u{f}: lamp\n") == ["1 PROGRESS: lamp"]
 }
 
+fn expect_unseen(bytes: [u8]) {
+  expect split(concat([bytes, "\nHa", bytes, "ll\n"])) == ["2 Hall"]
+}
+
+test "no control character is text, but for white space" {
+  byte = u8(each(0..0x80))
+  if (byte < ' ' or byte == 0x7f) and byte != escape and not byte.is_space() {
+    expect_unseen([byte])
+  }
+}
+
+test "no string that's meant for the terminal is text" {
+  opening = each("]", "P", "X", "^", "_", "k")
+  expect_unseen("\u{1b}{opening}{each("", "Ga=d;AAAA", "é 1")}\u{1b}\\")
+}
+
 test "lines that differ only in invalid bytes stay different" {
   var splitter = Splitter.new()
   lines = splitter.feed([0xe8, '\n', 0xe9, '\n'])

@@ -7,13 +7,13 @@ pub spec fn is_between_lines(output: [u8]) -> Bool {
   output.size == 0 or output[output.size - 1] is '\n' | '\r'
 }
 
-// Whether `output` has only white space, line breaks and colors. It may end inside a color.
+// Whether `output` has only spaces, control characters and colors. It may end inside a color.
 pub spec fn is_silence(output: [u8]) -> Bool {
   byte = output.last() else return true
   earlier = output[..output.size - 1]
   is_silence(earlier)
-    and (byte.is_space()
-      or byte == escape
+    and (byte <= ' '
+      or byte == 0x7f
       or ends_inside_color(output)
       or byte == 'm' and ends_inside_color(earlier))
 }
