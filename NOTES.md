@@ -24,8 +24,9 @@
 ## Other rules that a user would notice
 - The bot's output and errors go to one terminal, so that it prints each line at once. Both come
   out on standard output, byte for byte.
-- A blank line counts as silence, and so does one of only colors or other escape sequences, however
-  long. A carriage return ends a line, and a line with over 16 KiB of text is judged in pieces of
+- A blank line counts as silence, and so does one of only colors, other escape sequences or ASCII
+  control characters, however long. A line break ends any escape sequence.
+- A carriage return ends a line, and a line with over 16 KiB of text is judged in pieces of
   that size. Line numbers count line feeds, so they match a log of the output.
 - A verdict comes only with a line, and for an exact loop only at the end of a lap. Patience runs on
   through a silence, so a bot that comes back from one still in the same loop may be stopped then.

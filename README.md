@@ -92,7 +92,7 @@ line's stripped text and its items as given, and don't rule out a panic.
 
 **Silence is never a loop** (src/lines_laws.stet).
 - Without new output there's no verdict. From the start of a line, any amount of white space, line
-  breaks and colors gets no verdict, and adds no laps or familiar lines.
+  breaks, control characters and colors gets no verdict, and adds no laps or familiar lines.
 - A line of plain text under 16 KiB is read as it was printed, apart from white space at its end.
 
 **Stopping** (src/main.stet). The bot is only asked to save after a verdict. Every verdict leads to

@@ -9,6 +9,7 @@ const piece_bytes = 16_384
 
 const escape: u8 = 0x1b
 const bell: u8 = 0x07
+const delete: u8 = 0x7f
 const spaces = ascii_set(" \t\n\r\u{c}")
 
 // `number` counts line feeds, so it finds the line in a log of the output.
@@ -19,20 +20,23 @@ type Mode =
   | text     // in none
   | opened   // just past its escape byte
   | control  // in a color or a cursor movement
-  | title    // in a window title
+  | string   // in a window title, a picture or another string that's meant for the terminal
   | other
 
 table next_mode(mode: Mode, byte: u8) -> Mode {
-  _                 | '\n' or '\r' => :text
-  _                 | lines.escape => :opened
-  :opened           | '['          => :control
-  :opened           | ']'          => :title
-  :opened or :other | '0'..=0xff   => :text
-  :opened           | _            => :other
-  :control          | '@'..=0xff   => :text
-  :title            | lines.bell   => :text
-  _                 | _            => mode
+  _                 | '\n' or '\r'                           => :text
+  _                 | lines.escape                           => :opened
+  :opened           | '['                                    => :control
+  :opened           | ']' or 'P' or 'X' or '^' or '_' or 'k' => :string
+  :opened or :other | '0'..=0xff                             => :text
+  :opened           | _                                      => :other
+  :control          | '@'..=0xff                             => :text
+  :string           | lines.bell                             => :text
+  _                 | _                                      => mode
 }
+
+// Control characters aren't shown, but a tab or a form feed is white space.
+fn is_shown(byte: u8) -> Bool { byte >= ' ' and byte != delete or byte is '\t' | '\u{c}' }
 
 // A Line as claims see it, with no limit on its number or its size.
 pub spec data SpecLine { number: Int, text: List<u8> }
@@ -54,7 +58,7 @@ spec fn reading(output: [u8]) -> Reading {
   before = reading(earlier)
   mode = next_mode(before.mode, byte)
   is_break = byte == '\n' or byte == '\r'
-  is_text = before.mode is :text and byte != escape and not is_break
+  is_text = before.mode is :text and is_shown(byte)
   pending = if is_text { before.pending + [byte] } else { before.pending }
   if not is_break and pending.size != piece_bytes { return Reading { ..before, pending, mode } }
 
@@ -102,7 +106,7 @@ inline fn Splitter.push(edit self, byte: u8) -> Line? {
 
   @output = proof_only(@output + [byte])
   is_break = byte is '\n' | '\r'
-  if @mode is :text and byte != escape and not is_break {
+  if @mode is :text and is_shown(byte) {
     @pending.push(byte)
   } else {
     @mode = next_mode(@mode, byte)

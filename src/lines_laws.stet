@@ -61,9 +61,10 @@ pub proof fn ordinary_line_is_kept(before: [u8], text: [u8]) {
   prove spec_text(text).size > 0
 }
 
-// Whether `text` fits in one piece, and has no line break or escape sequence.
+// Whether `text` fits in one piece, and has no control character but a tab or a form feed.
 pub spec fn is_ordinary(text: [u8]) -> Bool {
-  text.size < piece_bytes and every byte in text { byte is not '\n' | '\r' and byte != escape }
+  text.size < piece_bytes
+    and every byte in text { byte is '\t' | '\u{c}' | ' '..='~' | 0x80..=0xff }
 }
 
 proof fn reads_silence(before: [u8], silence: [u8]) {
