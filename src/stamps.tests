@@ -52,6 +52,7 @@ test "numbers and spaces that tell places apart are kept" {
     "at 10:15",
     "3:4 forest",
     "return 7",
+    "Forêts 12",
     "30m deep",
     "2 swords",
     "3sticks",
