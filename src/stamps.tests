@@ -1,3 +1,5 @@
+import unicode
+
 fn strip(line: Str) -> Text { Stripper.new().strip_line(line) }
 
 test "timestamps are stripped" {
@@ -70,6 +72,22 @@ test "the user can add labels, and strip less or more" {
   line = "20:33:09 turn 4, room 7"
   expect Stripper.new(:times).strip_line(line) == "<time> turn 4, room 7"
   expect Stripper.new(:numbers).strip_line(line) == "<time> turn <n>, room <n>"
+}
+
+test "a label is a whole word, in any alphabet that has capitals" {
+  label = each("ts", "ход")
+  stripper = Stripper.new(:counters, [label])
+  for code in 0..0x2000 {
+    letter = Char.of(u32(code)) else continue
+    if unicode.upper_char(letter) == unicode.lower_char(letter) { continue }
+    expect stripper.strip_line("{letter}{label} 7") == "{letter}{label} 7"
+    expect stripper.strip_line("{letter} {label} 7") == "{letter} {label} <n>"
+  }
+}
+
+test "a label needs no space before it in Chinese, or after a symbol" {
+  before = each("当前", "│", "→")
+  expect Stripper.new(:counters, ["回合"]).strip_line("{before}回合 7") == "{before}回合 <n>"
 }
 
 test "a phrase has no leading numbers" {
