@@ -1,5 +1,6 @@
 // Strips *stamps*, which are the timestamps and counters that make the same event read differently
 // each time. Other numbers stay, since "Room 12" and "Room 13" are different places.
+import unicode
 
 // What to strip. Each level includes those before it.
 pub type Level = times | counters | numbers
@@ -169,4 +170,7 @@ fn has_shape(text: Str, shape: Str) -> Bool {
   true
 }
 
-fn ends_with_letter(text: Str) -> Bool { text.bytes.last() is some(byte) and byte.is_letter() }
+// Only letters that have a case count, since scripts such as Chinese put no spaces between words.
+fn ends_with_letter(text: Str) -> Bool {
+  text.last_bytes(4).chars.last() is some(last) and unicode.is_lower(unicode.lower_char(last))
+}
