@@ -31,6 +31,7 @@ test "counters are stripped" {
   expect strip("Score: 10  Moves: 1,024") == "Score: 10  Moves: <n>"
   expect strip("retry_count=3 room=7") == "retry_count=<n> room=7"
   expect strip(`{"tick": 9, "room": 7}`) == `{"tick": <n>, "room": 7}`
+  expect strip(`{'turn': 9, 'room': 7}`) == `{'turn': <n>, 'room': 7}`
   expect strip("Time: 9:05, Hall") == "Time: <time>, Hall"
   expect strip("[20:33:09] [42] Hall") == "[<time>] [<n>] Hall"
   expect strip("#42 Hall") == "#<n> Hall"
