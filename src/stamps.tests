@@ -91,6 +91,13 @@ test "a label needs no space before it in Chinese, or after a symbol" {
   expect Stripper.new(:counters, ["回合"]).strip_line("{before}回合 7") == "{before}回合 <n>"
 }
 
+test "a counter is found however a record quotes its keys and values" {
+  quote = each("", "'", `"`, `\"`)
+  key = "{quote}turn{quote}{each(":", ": ", "=", " = ", " ")}"
+  value_quote = each("", quote)
+  expect strip("{key}{value_quote}9{value_quote}") == strip("{key}{value_quote}10{value_quote}")
+}
+
 test "a phrase has no leading numbers" {
   expect Stripper.new().strip_phrase("#3 key (turn 9)") == "#3 key (turn <n>)"
 }
