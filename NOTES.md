@@ -46,3 +46,4 @@
 - When the bot exits by itself, any process that it left behind has `--grace` to finish. Then it's
   killed, and a line on standard error says so.
 - The bot's parent is a second copy of circles, which `ps` shows as /proc/self/exe.
+- A counter's word comes before its number, with only spaces, quotes, `\`, `:`, `=` or `#` between.

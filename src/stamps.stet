@@ -15,7 +15,7 @@ const usual_labels: List<Text> = [
 ]
 
 const digits = ascii_set("0123456789")
-const label_separators = ascii_set(" \t:=#\"")
+const label_separators = ascii_set(" \t:=#\"'\\")
 const leading_punctuation = ascii_set(" \t[]()<>#:|+-")
 
 pub type Stripper { level: Level, labels: List<Text> }
