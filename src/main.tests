@@ -263,6 +263,7 @@ test "a wrong command line starts nothing" {
     "--longest-loop 0 bot",
     "--strip colors bot",
     "--progress lamp bot",
+    "--counter '#' bot",
     "--patience=-1s bot",
     "--save-line s --save-signal usr1 bot",
   )
