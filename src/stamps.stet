@@ -8,7 +8,7 @@ pub type Level = times | counters | numbers
 const time_mark = "<time>"
 const number_mark = "<n>"
 
-const usual_labels: List<Text> = [
+const usual_labels: List<Label> = [
   "attempt", "count", "counter", "cycle", "elapsed", "frame", "frames", "iter", "iteration", "lap",
   "loop", "move", "moves", "retry", "round", "seq", "step", "steps", "tick", "ticks", "time",
   "timestamp", "try", "ts", "turn", "turns",
@@ -18,11 +18,14 @@ const digits = ascii_set("0123456789")
 const label_separators = ascii_set(" \t:=#\"'\\")
 const leading_punctuation = ascii_set(" \t[]()<>#:|+-")
 
-pub type Stripper { level: Level, labels: List<Text> }
+// A word that comes before a counter. With only separators, it would match almost anywhere.
+pub type Label = Text where not bare_label(it).is_empty(), "needs a word, such as 'turn'"
+
+pub type Stripper { level: Level, labels: List<Label> }
 
 // A number after one of `extra_labels` is a counter, as one after "turn" is.
 pub fn Stripper.new(level: Level = :counters, extra_labels: [Text] = []) -> Stripper {
-  Stripper { level, labels: usual_labels + extra_labels.map(label => copy bare_label(label)) }
+  Stripper { level, labels: usual_labels + extra_labels.map(label => Label(bare_label(label))) }
 }
 
 pub fn Stripper.strip_line(self, line: Str) -> Text { @strip(line, starts_line: true) }
