@@ -42,7 +42,7 @@ fn Reader.read(self, take line: Line, time: MonotonicTime) -> Observation {
 pub fn Monitor.new(
   rules: Rules,
   level: stamps.Level,
-  counter_labels: [Text],
+  counter_labels: [stamps.Label],
   patterns: [Pattern],
 ) -> Monitor {
   claim result.rules() == rules and result.output().size == 0 and result.is_all_clear()

@@ -11,7 +11,7 @@ import ./verdicts { Count }
 pub data Options {
   progress: List<progress.Pattern>,  // how a line declares progress (default 'PROGRESS: {item}')
   strip: stamps.Level = :counters,   // what to ignore when lines are compared
-  counter: List<Label>,              // a word that comes before a counter, as "turn" does
+  counter: List<stamps.Label>,       // a word that comes before a counter, as "turn" does
   repeats: verdicts.Repeats = 20,    // laps allowed to an exact loop
   wander: Count = 2000,              // familiar lines allowed in a row
   patience: Wait = 30s,              // time to get out, once either allowance is used up
@@ -20,7 +20,7 @@ pub data Options {
   context: Size = 10,                // lines to show of the way in
   save_line: List<Text>,             // a line of input that makes the bot save (default 'save')
   save_signal: SaveSignal?,          // ask it to save by this signal instead
-  saved: Label?,                     // what the bot prints once it has saved
+  saved: Phrase?,                    // what the bot prints once it has saved
   save_wait: Timeout = 10s,          // time that it gets to save
   grace: Wait = 5s,                  // time between SIGTERM and SIGKILL
   command: cli.Setting,
@@ -43,7 +43,7 @@ pub Options is cli.Cli {
 
 pub type Wait = Duration where it >= 0s, "can't be negative"
 pub type Timeout = Duration where it > 0s, "has to be more than 0s"
-pub type Label = Text where not it.is_blank(), "can't be blank"
+pub type Phrase = Text where not it.is_blank(), "can't be blank"
 
 pub table SaveSignal | kind: unix.SignalKind {
   usr1               | :usr1

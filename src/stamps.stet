@@ -24,7 +24,7 @@ pub type Label = Text where not bare_label(it).is_empty(), "needs a word, such a
 pub type Stripper { level: Level, labels: List<Label> }
 
 // A number after one of `extra_labels` is a counter, as one after "turn" is.
-pub fn Stripper.new(level: Level = :counters, extra_labels: [Text] = []) -> Stripper {
+pub fn Stripper.new(level: Level = :counters, extra_labels: [Label] = []) -> Stripper {
   Stripper { level, labels: usual_labels + extra_labels.map(label => Label(bare_label(label))) }
 }
 
