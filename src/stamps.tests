@@ -41,6 +41,7 @@ test "counters are stripped" {
 test "a number's padding goes with it" {
   expect strip("[    9.125] turn   9") == strip("[10009.125] turn 100")
   expect strip("  9: Hall") == strip("100: Hall")
+  expect strip("turn 99   Hall") == strip("turn 100  Hall")
 }
 
 test "numbers and spaces that tell places apart are kept" {
