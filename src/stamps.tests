@@ -44,6 +44,23 @@ test "a number's padding goes with it" {
   expect strip("turn 99   Hall") == strip("turn 100  Hall")
 }
 
+test "a stamp's value doesn't show, however its column is laid out" {
+  (before, unit) = each(("turn ", ""), ("turn:", ""), ("turn=", ""), ("[", "ms"), ("took:", "ms"))
+  after = each("", "]", ": Hall", " Hall", "|Hall")
+  left_halves = each(0..=2)  // It's aligned to the left, the middle or the right.
+  states = ["9", "10", "100", "1000"].map(value => {
+    padding = " ".repeat(4 - value.size)
+    left = padding.size * left_halves / 2
+    strip("{before}{padding[..left]}{value}{unit}{padding[left..]}{after}")
+  })
+
+  expect Set.of(states).size == 1
+}
+
+expect strip(each("[9  ] Hall", "[ 9 ] Hall", "[  9] Hall")) == strip("[100] Hall")
+expect strip(each("9  : Hall", " 9 : Hall", "  9: Hall")) == strip("100: Hall")
+expect strip(each("#9   Hall", "# 9  Hall", "#  9 Hall")) == strip("#100 Hall")
+
 test "numbers and spaces that tell places apart are kept" {
   line = each(
     "Room 12",
