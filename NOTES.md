@@ -47,3 +47,4 @@
   killed, and a line on standard error says so.
 - The bot's parent is a second copy of circles, which `ps` shows as /proc/self/exe.
 - A counter's word comes before its number, with only spaces, quotes, `\`, `:`, `=` or `#` between.
+- The spaces around a stripped number are ignored too, so a report may space it differently.

@@ -17,6 +17,8 @@ const usual_labels: List<Label> = [
 const digits = ascii_set("0123456789")
 const label_separators = ascii_set(" \t:=#\"'\\")
 const leading_punctuation = ascii_set(" \t[]()<>#:|+-")
+const no_space_after = ascii_set(`[({<#="'/`)
+const no_space_before = ascii_set(`])}>:;,.!?%"'/\`)
 
 // A word that comes before a counter. With only separators, it would match almost anywhere.
 pub type Label = Text where not bare_label(it).is_empty(), "needs a word, such as 'turn'"
@@ -41,9 +43,8 @@ fn Stripper.strip(self, text: Str, starts_line: Bool) -> Text {
     stripped.add(rest[..at])
     rest = rest[at..]
     if @stamp(stripped, rest, is_leading) is some((mark, size)) {
-      remove_padding(edit stripped)
-      stripped.add(mark)
-      rest = rest[size..]
+      rest = rest[size..].trim_start()
+      add_mark(edit stripped, mark, rest)
     } else {
       size = rest.skip(0, digits)
       stripped.add(rest[..size])
@@ -88,17 +89,21 @@ fn bare_label(text: Str) -> Str {
   text[..last + 1]
 }
 
-// Whether a leading number is written as in `[42]`, `#42` or `42:`.
-fn is_line_counter(before: Str, after: Str) -> Bool {
-  before.trim_end().ends_with("[") and after.starts_with("]")
+// Whether a leading number is written as in `[42]`, `#42` or `42:`, with any padding.
+fn is_line_counter(padded_before: Str, padded_after: Str) -> Bool {
+  (before, after) = (padded_before.trim_end(), padded_after.trim_start())
+  before.ends_with("[") and after.starts_with("]")
     or before.ends_with("#")
     or after.starts_with(":") and not has_shape(after, ":9")
 }
 
-// A number that's aligned to the right loses a space each time that it gains a digit.
-fn remove_padding(edit text: Text) {
-  end = text.trim_end().size
-  if end == 0 or text[end - 1] is '[' | '(' { text.truncate(end) } else { text.truncate(end + 1) }
+// A number in a column loses a space each time that it gains a digit, until it has none. So a mark
+// is spaced by what's on either side of it, and not as its stamp was.
+fn add_mark(edit text: Text, mark: Str, after: Str) {
+  text.truncate(text.trim_end().size)
+  if text.bytes.last() is some(last) and not no_space_after.has(last) { text.push(' ') }
+  text.add(mark)
+  if after.get(0) is some(next) and not no_space_before.has(next) { text.push(' ') }
 }
 
 // The functions below return what follows the thing that they name, or none if `text` doesn't
