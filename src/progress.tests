@@ -22,6 +22,9 @@ test "a stamp doesn't make an item look new" {
   expect found(`{item}: Taken`, "[9] lamp: Taken") == found(`{item}: Taken`, "[10] lamp: Taken")
 }
 
+// The line has lost the space that it was printed with.
+expect found(`Score: {score} `, "Score: 5") == ["score 5"]
+
 expect found(`Got{item}`, "Got ").is_empty()
 expect Pattern.read(each("", "Got *", `{item}`, `Got {}`, `{who} got {item}`)) is none
 expect Pattern.read("{Pattern.usual()}") == Pattern.usual()
