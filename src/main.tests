@@ -246,6 +246,14 @@ test "--progress replaces the default pattern, and may be given twice" {
   })
 }
 
+test "a line that's printed just as a pattern says is progress" {
+  before = each("", "Got ", " Got\t", "é")
+  after = each(".", ". ", " ", "\t", " points  ", "é")
+  with_bot(playing(List.filled_by(5, at => "{before}{at}{after}")), () => {
+    expect headline("{at_once} --strip numbers --progress '{before}\{gem}{after}'") == "no report"
+  })
+}
+
 test "a rising score is progress even when numbers are stripped, and a regained one isn't" {
   (scores, expected) = each((99, 0), (3, 124))
   with_bot(playing(List.filled_by(60, at => "score={at % scores}")), () => {
