@@ -43,7 +43,9 @@ fn cut_at_hole(text: Str) -> (Str, Str, Str)? {
 // Returns every item that `line` declares. Their names are stripped, or "lamp (turn 9)" would be
 // new on every turn.
 pub fn Pattern.items_in(self, line: Str, stripper: stamps.Stripper) -> List<Item> {
-  var items = List<Item>(), rest = line
+  // A line has lost any white space at its end, which the pattern may ask for.
+  padded = line + @after[@after.trim_end().size..]
+  var items = List<Item>(), rest = padded[..]
   while @first_match(rest) is some((found, after)) {
     name = if @before.is_empty() {
       stripper.strip_line(found)
