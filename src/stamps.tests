@@ -116,6 +116,15 @@ test "a counter is found however a record quotes its keys and values" {
   expect strip("{key}{value_quote}9{value_quote}") == strip("{key}{value_quote}10{value_quote}")
 }
 
+// A search that went back over the line at each number would run out of time.
+test "a long row of numbers is stripped in one pass" {
+  cell = each("255,", "1.", "12:", "1m", "1h", "9", "[1]", "1 ", "turn 1 ")
+  stripper = Stripper.new(each(Level.times, :counters))
+  expect stripper.strip_line(cell.repeat(200_000) + " Hall").ends_with(" Hall")
+}
+
+expect strip("turn 18,446,744,073,709,551,615") == "turn <n>"
+
 test "a phrase has no leading numbers" {
   expect Stripper.new().strip_phrase("#3 key (turn 9)") == "#3 key (turn <n>)"
 }
