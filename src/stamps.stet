@@ -7,6 +7,7 @@ pub type Level = times | counters | numbers
 
 const time_mark = "<time>"
 const number_mark = "<n>"
+const most_commas = 6  // A 64-bit counter has no more.
 
 const usual_labels: List<Label> = [
   "attempt", "count", "counter", "cycle", "elapsed", "frame", "frames", "iter", "iteration", "lap",
@@ -149,7 +150,13 @@ fn after_bare_time(text: Str) -> Str? {
 // 42, 1,024 or 0.5
 fn after_number(text: Str) -> Str {
   var rest = text[text.skip(0, digits)..]
-  while has_shape(rest, ",999") and not has_shape(rest, ",9999") { rest = rest[4..] }
+
+  // With no limit, a row such as 255,128,255 would be read to its end from each of its numbers.
+  for _ in 0..most_commas {
+    if not has_shape(rest, ",999") or has_shape(rest, ",9999") { break }
+    rest = rest[4..]
+  }
+
   after_fraction(rest, [".9"])
 }
 
