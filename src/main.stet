@@ -27,6 +27,7 @@ fn run(options: Options) -> u8 {
   }
 
   // It's judged by the numbers that the user gave, and no verdict is ignored.
+  claim Bot.start called
   claim after Bot.start(_, _) returned _ { await_verdict called }
   claim before Monitor.feed(judge, _, _) { options.asks_for(judge.rules()) }
   claim after Monitor.feed(_, _, _) returned some(_) { intervene called }
