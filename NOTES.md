@@ -9,6 +9,25 @@
 - **Is an allowance an amount of output or of time?** It's both: so many laps or familiar lines,
   and then some time in which the bot still doesn't get out. A map with twenty equal rows is
   printed in an instant, and shouldn't end the night's run.
+- **Should a number that may name a place be stripped?** The first number goes in `move 3, 4` and
+  `(12.345, 4.000)`, both in `move 3,200`, and the room in `20:33:09,17,forest`. A bot whose lines
+  differ in nothing else is stopped while it explores. Keeping them would miss some real stamps.
+- **Should more stamps be stripped by default?** `42. Hall`, `42 turns`, `turn(42)`, `[42/900]`,
+  `12.34 Hall` and `INFO 1799353989` are kept, and so is `mem 5120kB`. One such line now and then is
+  enough for a looping bot never to be stopped. `--strip numbers` catches them all.
+- **Should an item keep its counters?** `PROGRESS: picture frame 2` counts as regaining
+  `picture frame 1`. The other way around, `PROGRESS: lamp [42]` is new for each number, even with
+  `--strip numbers`, as is `lamp (turn 9)` with `--strip times`. A closer `--progress` settles each.
+- **Should the default pattern match anywhere?** It does, so that a line can have any prefix. But then
+  `NO PROGRESS: 17 turns` declares a new item.
+- **Should `--save-wait` and `--grace` pause while nobody reads the output?** They don't. If a pager
+  stalls then, and the bot prints more than its terminal holds, it's stopped before it has saved, and
+  only `--saved` shows that. Pausing them would let a slow reader keep a looping bot going for hours.
+- **Are there bots with very long lines, or none?** One that redraws by moving the cursor is judged in
+  16 KiB pieces, and may never be stopped. Progress that's cut in two by a piece's end is missed.
+  Cursor movements could end lines, but then every redrawn border would count as repetition.
+- **Should patience pause during a silence?** It doesn't, so twenty equal rows, 30 quiet seconds and one
+  more such row are a loop. Pausing it would delay the verdict on a slow bot.
 
 ## Rules that must always hold
 1. A loop that I'm shown really was printed, back to back, at least as many times as I asked for.
@@ -25,9 +44,9 @@
 - The bot's output and errors go to one terminal, so that it prints each line at once. Both come
   out on standard output, byte for byte.
 - A blank line counts as silence, and so does one of only colors, other escape sequences or ASCII
-  control characters, however long. A line break ends any escape sequence.
-- A carriage return ends a line, and a line with over 16 KiB of text is judged in pieces of
-  that size. Line numbers count line feeds, so they match a log of the output.
+  control characters, however long. A line break ends any escape sequence. A no-break space is text.
+- A carriage return ends a line, and a line with over 16 KiB of text is judged in pieces of that
+  size. Line numbers count line feeds, so they match a log of the output.
 - A verdict comes only with a line, and for an exact loop only at the end of a lap. Patience runs on
   through a silence, so a bot that comes back from one still in the same loop may be stopped then.
 - Wandering isn't reported while the output ends with three laps of an exact loop.

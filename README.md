@@ -65,7 +65,8 @@ SIGTERM, and after `--grace` (5s) it's killed, with every process that it starte
 ## What's proved
 These hold for any output, however it's cut into chunks, from the bytes that are read from the bot
 to the verdict that it's stopped for, and by the numbers in the parsed options. They take each
-line's stripped text and its items as given, and don't rule out a panic.
+line's stripped text and its items as given, so a counter that isn't stripped can still hide a loop,
+and a room number that is can make one. They don't rule out a panic.
 
 **Every verdict is true** (src/verdicts.stet).
 - A reported loop was just printed, back to back, as many times as the verdict says, which is at
@@ -100,13 +101,13 @@ the step that asks it, and once that has finished, to the step that stops it, an
 
 ## What's only tested
 - Parsing the command line, stripping lines, and finding items in them.
-- Dropping window titles and cursor movements, and colors from a line that has text too. Cutting a
-  very long line into pieces.
-- The rest of the report's wording, including how it shows the loop, the visits, the last progress
-  and each row.
-- All that touches the system, such as reading the output, delivering the request to save, and
-  leaving no process running. src/main.tests has scripted bots, and test/ has real processes,
-  helpers, terminals and signals, and a night of a million lines.
+- Dropping window titles, pictures and cursor movements, and colors and control characters from a
+  line that has text too. Cutting a very long line into pieces.
+- The exit codes, and the rest of the report's wording, including the number of laps and how it shows
+  the loop, the visits, the last progress and each row.
+- All that touches the system, such as reading the output, delivering the request to save, seeing it
+  confirmed, and leaving no process running. src/main.tests has scripted bots, and test/ has real
+  processes, helpers, terminals, signals and slow readers, and a night of a million lines.
 
 Verdicts are also compared with a plain version's on 5,000 random walks.
 
