@@ -2,6 +2,17 @@
 # A reader that pauses for longer than any of the waits still gets all the output, and a true report.
 set -eu
 
+# This bot prints far more than a terminal and a pipe hold before it saves.
+cat > bot.sh <<'SH'
+yes Hall | head -20; read request; seq 100000
+touch game.sav; echo Game saved; sleep 100
+SH
+"$PROGRAM" --patience 0s --save-wait 2s --saved 'Game saved' sh bot.sh 2> err | (sleep 6; cat > out)
+cat err
+[ -e game.sav ]
+{ yes Hall | head -20; seq 100000; echo Game saved; } | cmp - out
+tail -n 1 err | grep -qxF 'The bot was asked to save, and confirmed that it had. It was stopped.'
+
 # It prints so many bytes as it saves, and so many as it ends.
 cat > bot.py <<'PYTHON'
 import os, signal, sys, time
