@@ -20,9 +20,6 @@
   `--strip numbers`, as is `lamp (turn 9)` with `--strip times`. A closer `--progress` settles each.
 - **Should the default pattern match anywhere?** It does, so that a line can have any prefix. But then
   `NO PROGRESS: 17 turns` declares a new item.
-- **Should `--save-wait` and `--grace` pause while nobody reads the output?** They don't. If a pager
-  stalls then, and the bot prints more than its terminal holds, it's stopped before it has saved, and
-  only `--saved` shows that. Pausing them would let a slow reader keep a looping bot going for hours.
 - **Are there bots with very long lines, or none?** One that redraws by moving the cursor is judged in
   16 KiB pieces, and may never be stopped. Progress that's cut in two by a piece's end is missed.
   Cursor movements could end lines, but then every redrawn border would count as repetition.
@@ -39,6 +36,8 @@
    is left running.
 7. A bot that keeps going in circles is stopped in the end.
 8. The wandering, the way in and the line numbers that I'm shown are the real ones.
+9. While under 32 MiB of output is waiting, how fast I read it never decides whether my bot gets to
+   save, and I lose none of it.
 
 ## Other rules that a user would notice
 - The bot's output and errors go to one terminal, so that it prints each line at once. Both come
@@ -62,6 +61,10 @@
 - SIGINT, SIGTERM, SIGHUP or lost output stops the bot in the usual way, but with no request to save.
   Under `nohup`, SIGHUP is ignored.
 - After such a signal, output is lost, with a message, if its reader is stalled for over 2 seconds.
+  So is any output since the request to save that's still unread `--grace` and 4 seconds after it.
+- Before the request to save, the bot waits for a slow reader, and so does the verdict.
+- The bot counts as held up once 32 MiB is waiting, although its terminal takes a few kilobytes more.
+  Without `--saved` no save is confirmed, so the report then says so too.
 - When the bot exits by itself, any process that it left behind has `--grace` to finish. Then it's
   killed, and a line on standard error says so.
 - The bot's parent is a second copy of circles, which `ps` shows as /proc/self/exe.

@@ -62,6 +62,11 @@ kept for that alone. With `--save-signal usr1` it gets that signal instead, and 
 input. It has `--save-wait` (10s) to save, or until it prints the text of `--saved`. Then it gets
 SIGTERM, and after `--grace` (5s) it's killed, with every process that it started.
 
+From the request to save, up to 32 MiB of output is kept for a slow reader, such as a paused pager,
+so the bot saves and is stopped on time even if nobody reads. The reader then gets all of it, and the
+report comes last. Beyond 32 MiB the bot has to wait. If that was during `--save-wait` and no save
+was confirmed, the report ends with `A slow reader held it up.`
+
 ## What's proved
 These hold for any output, however it's cut into chunks, from the bytes that are read from the bot
 to the verdict that it's stopped for, and by the numbers in the parsed options. They take each
@@ -106,10 +111,12 @@ the step that asks it, and once that has finished, to the step that stops it, an
 - The exit codes, and the rest of the report's wording, including the number of laps and how it shows
   the loop, the visits, the last progress and each row.
 - All that touches the system, such as reading the output, delivering the request to save, seeing it
-  confirmed, and leaving no process running. src/main.tests has scripted bots, and test/ has real
-  processes, helpers, terminals, signals and slow readers, and a night of a million lines.
+  confirmed, keeping output for a slow reader, and leaving no process running. src/main.tests has
+  scripted bots, and test/ has real processes, helpers, terminals, signals, slow and stalled readers,
+  and a night of a million lines.
 
 Verdicts are also compared with a plain version's on 5,000 random walks.
 
 Measured by hand, it handles about 800,000 short lines a second in under 15 MB. Output with no line
-breaks at all took 370 MB. Memory grows over the night only with the number of different items.
+breaks at all took 370 MB, and 32 MiB that waited for a reader took up to 70 MB. Memory grows over the
+night only with the number of different items.

@@ -4,6 +4,7 @@ import io
 import net
 import tasks
 import ./leader
+import ./spool
 
 const chunk_bytes = 65_536
 
@@ -15,6 +16,7 @@ pub type Bot {
   child: exec.Child,  // Its leader, which exits as it does.
   output: net.ConnId,
   pub readonly lost_output: io.Error? = none,  // Why its output is no longer passed on.
+  pub readonly was_held_up: Bool = false,  // Whether a full spool has kept it from being read.
   pub readonly printed: ProofOnly<List<u8>> = proof_only([]),  // All that has been read of it.
 }
 
@@ -50,6 +52,11 @@ pub fn Bot.start(reserves_input: Bool, grace: Duration) -> Bot {
 // Waits for the bot to print something, copies that to standard output, and returns it. Returns
 // none if its output has ended, the deadline has passed or the task is canceled.
 pub fn Bot.relay(edit self, deadline: MonotonicTime = MonotonicTime.distant_future()) -> List<u8>? {
+  if spool.is_full() {
+    @was_held_up = true
+    if not spool.wait_for_room(deadline) { return none }
+  }
+
   time_left = deadline - Clock.monotonic()
   if time_left <= 0s or tasks.is_canceled() { return none }
   var chunk = List<u8>()
@@ -70,25 +77,19 @@ pub fn Bot.read_backlog(edit self) -> List<u8> {
   backlog
 }
 
-// Copies the bot's output to standard output, which takes as long as its reader does.
+// Copies the bot's output to standard output. Outside `spooling`, that waits for the reader.
 pub fn Bot.pass_on(edit self, chunk: [u8]) {
   if @lost_output is none {
-    write_despite_signal(chunk) catch e { @lost_output = e }
+    spool.write(chunk) catch e { @lost_output = e }
   }
 }
 
-// A signal cancels a write, so that a stalled reader can't keep the bot from being stopped. A
-// reader that's still there gets a little time to take the rest.
-fn write_despite_signal(chunk: [u8]) {
-  written = match Stdout.write_unbuffered(chunk, more_ms: 0) {
-    :done => return
-    :torn(count) => count
-    :canceled | :timed_out => 0
-    :failed(cause) => fail io.error("standard output", cause)
-    :malformed => fail io.error("standard output", :other)
-  }
-
-  tasks.uncanceled(2s, () => io.write_stdout(chunk[written..]))
+// Runs `work`, in which the reader can't hold the bot up until the spool is full. Then it waits for
+// the reader, but only until `time_after_signal` has passed since a signal.
+pub fn Bot.spooling<R>(edit self, time_after_signal: Duration, work: fn(edit Bot) -> R) -> R {
+  (result, failure) = spool.open_during(time_after_signal, () => work(edit self))
+  if failure is not none { @lost_output = failure }
+  result
 }
 
 // Relays its output until the bot and its descendants have ended, and returns its exit code as a

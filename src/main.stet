@@ -19,6 +19,9 @@ const not_runnable_code: u8 = 126
 const not_found_code: u8 = 127
 const closed_pipe_code: u8 = 141
 
+// After a signal, this program ends once the bot's grace and this have passed, whatever it's doing.
+const cleanup_time = 5s
+
 fn run(options: Options) -> u8 {
   // The bot is only interrupted for a verdict on its latest output.
   claim before saving.ask(_, _) { last Monitor.feed returned some(_) }
@@ -70,11 +73,17 @@ fn intervene(edit running: Bot, verdict: Verdict, plan: saving.Plan, grace: Dura
   claim Bot.stop called
   claim any io.print_error(text) returned _ { text.contains(report.describe(verdict)) }
 
-  outcome = saving.ask(edit running, plan)
-  ending = running.stop(grace)
+  // After a signal, the wait for the reader has to leave a second for the report.
+  last_line = running.spooling(grace + cleanup_time - 1s, (edit spooled) => {
+    outcome = saving.ask(edit spooled, plan)
+    blames_reader = spooled.was_held_up and outcome is not :confirmed
+    ending = spooled.stop(grace)
+    excuse = if blames_reader { " A slow reader held it up." } else { "" }
+    "{outcome.description()} {ending.description}{excuse}"
+  })
 
   // This comes last, so that none of the bot's output scrolls it away.
-  io.print_error("\n{report.describe(verdict)}\n{outcome.description()} {ending.description}")
+  io.print_error("\n{report.describe(verdict)}\n{last_line}")
   match verdict.finding {
     :exact(_) => exact_loop_code
     :wandering(_) => wandering_code
@@ -115,7 +124,7 @@ fn main() -> u8 {
   if leader.is_this_process() { return lead(options) }
 
   (exit_code, received) =
-    sockets.until_signal([:int, :term, :hup], options.grace + 5s, () => run(options))
+    sockets.until_signal([:int, :term, :hup], options.grace + cleanup_time, () => run(options))
   if received is some(signal) { Signals.exit_with_signal(signal) }
   exit_code
 }

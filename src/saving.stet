@@ -38,7 +38,7 @@ fn await_text(edit running: Bot, text: Str, deadline: MonotonicTime) -> Bool {
     if completes(edit splitter, chunk, text) { return true }
   }
 
-  // If a slow reader kept us past the deadline, it may be waiting in the terminal.
+  // If the spool was full at the deadline, it may be waiting in the terminal.
   backlog = running.read_backlog()
   running.pass_on(backlog)
   completes(edit splitter, backlog, text)

@@ -53,7 +53,7 @@ assert ending == "The bot was asked to save, and confirmed that it had. It was s
 assert circles.returncode == 124
 PYTHON
 
-# 9,000 bytes take more than two reads, and fit in the terminal, so the bot itself isn't held up.
+# 9,000 bytes take more than two reads.
 readers=
 for saving_bytes in 0 5000 9000; do
   for ending_bytes in 0 5000 9000; do

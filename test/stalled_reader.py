@@ -1,7 +1,7 @@
 #!/usr/bin/env python3
 # From the request to save until the bot has ended, the reader has no say in what happens to the bot,
-# up to 32 MiB. Here nothing is read until the bot is gone. Errors go to the same reader.
-import concurrent.futures, itertools, os, pty, random, socket, subprocess, sys, tempfile, time, tty
+# up to 32 MiB. Most of these read nothing until the bot is gone.
+import concurrent.futures, itertools, os, pty, random, select, signal, socket, subprocess, sys, tempfile, time, tty
 
 MIB = 1 << 20
 CONFIRMED = "The bot was asked to save, and confirmed that it had."
@@ -47,11 +47,11 @@ def eventually(test):
         time.sleep(0.02)
 
 class Run:
-    def __init__(self, options, saving_bytes, ending_bytes=0, channel=os.pipe):
+    def __init__(self, options, saving_bytes, ending_bytes=0, channel=os.pipe, errors=None):
         self.folder = tempfile.mkdtemp(dir=".")
         saving, ending = (random.randbytes(size) for size in (saving_bytes, ending_bytes))
-        # An escape could hide the confirmation.
-        saving = saving.replace(b"\x1b", b".")
+        # It mustn't hide the confirmation in an escape sequence, or spell it by chance.
+        saving = saving.replace(b"\x1b", b".").replace(b"v", b".")
         for name, content in [("saving", saving), ("ending", ending)]:
             with open(f"{self.folder}/{name}", "wb") as file:
                 file.write(content)
@@ -60,8 +60,8 @@ class Run:
         self.reader, far_end = channel()
         command = [os.environ["PROGRAM"], "--repeats=2", "--patience=0s", *options.split()]
         self.circles = subprocess.Popen(
-            [*command, "python3", "-c", BOT],
-            cwd=self.folder, stdin=subprocess.DEVNULL, stdout=far_end, stderr=far_end,
+            ["env", "--default-signal", *command, "python3", "-c", BOT],
+            cwd=self.folder, stdin=subprocess.DEVNULL, stdout=far_end, stderr=errors or far_end,
         )
         os.close(far_end)
 
@@ -118,6 +118,30 @@ def carries_on_once_read():
         assert not run.has("game")
         assert run.finish() == (run.whole_output, CONFIRMED + STOPPED)
 
+# A signal comes once the bot has made this file. The reader pauses for `pause` before each read.
+def is_signaled(moment, pause, is_lost):
+    options = "--saved=never --save-wait=60s" if moment == "game" else "--saved=saved"
+    with Run(options, 4 * MIB, 1000, errors=subprocess.PIPE) as run:
+        eventually(lambda: run.has(moment))
+        run.circles.terminate()
+        output = b""
+        while select.select([run.circles.stderr], [], [], pause)[0] == []:
+            output += os.read(run.reader, MIB)
+        assert run.circles.wait() == -signal.SIGTERM and run.has("ended") and run.is_bot_gone()
+        errors = run.circles.stderr.read().decode()
+        assert STOPPED in errors and ("output was lost" in errors) == is_lost, errors
+        output += run.read_all()
+        assert run.whole_output.startswith(output) and (output != run.whole_output) == is_lost
+
+def saves_though_reader_leaves(moment, saving_bytes):
+    with Run("--saved=saved --save-wait=60s", saving_bytes, errors=subprocess.PIPE) as run:
+        assert os.read(run.reader, 10) == b"Hall\nHall\n"
+        time.sleep(3)
+        eventually(lambda: run.has(moment))
+        os.close(run.reader)
+        assert run.circles.wait() == 141 and run.has("game") and run.is_bot_gone()
+        assert run.circles.stderr.read().decode().endswith(CONFIRMED + STOPPED + "\n")
+
 sizes = [(0, 300_000), (300_000, 0), (random.randrange(MIB), random.randrange(MIB))]
 cases = [
     (saves_and_ends, *size, channel, request)
@@ -133,6 +157,13 @@ cases = [
     # The reader isn't blamed for the save if it only held up the ending.
     (is_stopped_on_time, "--save-wait=3s --grace=8s", 0, 40 * MIB, UNCHECKED + KILLED),
     (carries_on_once_read,),
+    (saves_though_reader_leaves, "pid", 40 * MIB),
+    (saves_though_reader_leaves, "ended", MIB),
+] + [
+    # The reader keeps up, is too slow to finish in time, or has stalled.
+    (is_signaled, moment, pause, is_lost)
+    for moment in ["game", "ended"]
+    for pause, is_lost in [(0.001, False), (0.5, True), (60, True)]
 ]
 
 with concurrent.futures.ThreadPoolExecutor(len(cases)) as pool:

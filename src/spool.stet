@@ -1,0 +1,129 @@
+// Writes to standard output. While the *spool* is open, output waits in it for a slow reader, and
+// another task writes it out.
+import io
+import tasks
+
+// Once this much is waiting, the spool is full.
+const most_waiting_bytes = 32 << 20
+
+const piece_bytes = 65_536
+
+// A signal cancels a write, so that a stalled reader can't keep this program from ending. A reader
+// that's still there gets this long to take more.
+const longest_stall = 2s
+
+const changed = tasks.Notify.new()
+
+shared port Spool = Waiting { enter, stage, size, add, first_piece, remove }
+default Spool = Waiting {}
+
+// `broken` means that it was open when a write failed.
+type Stage = closed | open | broken
+
+type Waiting { pieces: Deque<List<u8>> = Deque(), byte_count: Size = 0, current: Stage = :closed }
+
+fn Waiting.enter(edit self, stage: Stage) {
+  @current = stage
+  changed.wake_all()
+}
+
+fn Waiting.stage(self) -> Stage { @current }
+
+fn Waiting.size(self) -> Size { @byte_count }
+
+fn Waiting.add(edit self, chunk: [u8]) {
+  // Small chunks are joined, or a bot that prints a byte at a time would take far more memory.
+  if edit @pieces.last() is some(last) and last.size + chunk.size <= piece_bytes {
+    last.extend(chunk)
+  } else if not chunk.is_empty() {
+    @pieces.push_back(copy chunk)
+  }
+
+  @byte_count += chunk.size
+  changed.wake_all()
+}
+
+fn Waiting.first_piece(self) -> List<u8>? { copy @pieces.first() }
+
+// Removes the start of the first piece, once that has been written.
+fn Waiting.remove(edit self, count: Size) {
+  @pieces[0].remove_range(0, count)
+  if @pieces[0].is_empty() { @pieces.pop_front() }
+  @byte_count -= count
+  changed.wake_all()
+}
+
+// Unless the spool is open, this takes as long as the reader does.
+pub fn write(chunk: [u8]) {
+  match Spool.stage() {
+    :closed => {
+      written = write_some(chunk)
+      if written < chunk.size {
+        tasks.uncanceled(longest_stall, () => io.write_stdout(chunk[written..]))
+      }
+    }
+    :open => Spool.add(chunk)
+    :broken => {}
+  }
+}
+
+pub fn is_full() -> Bool {
+  Spool.stage() is :open and Spool.size() >= most_waiting_bytes
+}
+
+// Returns false if it's still full at the deadline, or the task is canceled.
+pub fn wait_for_room(deadline: MonotonicTime) -> Bool {
+  changed.wait_until(deadline - Clock.monotonic(), () => not is_full())
+}
+
+// Runs `work` with the spool open, and waits until the reader has taken all of it. After a signal,
+// it has `time_after_signal` for that. Returns work's result, and the reason if output was lost.
+pub fn open_during<R>(time_after_signal: Duration, work: fn() -> R) -> (R, io.Error?) {
+  Spool.enter(:open)
+  tasks.all(
+    () => {
+      result = work()
+      Spool.enter(:closed)
+      result
+    },
+    () => {
+      drain(time_after_signal) catch e {
+        Spool.enter(:broken)
+        return some(e)
+      }
+
+      none
+    },
+  )
+}
+
+fn drain(time_after_signal: Duration) {
+  if write_until_closed(forever) { return }
+  if not tasks.uncanceled(time_after_signal, () => write_until_closed(longest_stall)) {
+    fail io.error("standard output", :canceled)
+  }
+}
+
+// Returns true once the spool is closed and empty. Returns false if the reader has taken nothing
+// for `stall`, or the task is canceled.
+fn write_until_closed(stall: Duration) -> Bool {
+  while changed.wait_until(forever, () => Spool.size() > 0 or Spool.stage() is :closed) {
+    piece = Spool.first_piece() else return true
+    written = tasks.limit_waits(stall, () => write_some(piece))
+    if written == 0 { break }
+    Spool.remove(written)
+  }
+
+  false
+}
+
+// Returns how much it has written, which is all of `chunk` unless it's canceled or out of time.
+fn write_some(chunk: [u8]) -> Size {
+  match Stdout.write_unbuffered(chunk, more_ms: 0) {
+    :done => chunk.size
+    :torn(count) => count
+    :canceled | :timed_out => 0
+    :failed(cause) => fail io.error("standard output", cause)
+    :malformed => fail io.error("standard output", :other)
+  }
+}
