@@ -262,6 +262,39 @@ test "a rising score is progress even when numbers are stripped, and a regained 
   })
 }
 
+// Returns the result for a bot that prints these lines at once, and then exits.
+fn replayed(options: Str, lines: [Text]) -> CommandResult {
+  output = lines.join("\n") + "\n"
+  Exec.register(this_program, Script { steps: [:stderr("\n"), :stdout(output)] })
+  result = run_command("--repeats 3 --patience 0s {options} bot")
+  expect result.stdout == output
+  result
+}
+
+test "each round or step is new progress" {
+  rounds = List.filled_by(6, at => "PROGRESS: round {at + 1}")
+  steps = List.filled_by(6, at => "PROGRESS: step {at + 1}/10 [20:33:0{at + 1}]")
+  with_bot(Script {}, () => { expect replayed("", rounds + steps).exit_code == 0 })
+}
+
+test "a round that's regained buys no time" {
+  with_bot(Script {}, () => {
+    result = replayed("", List.filled_by(5, at => "PROGRESS: round {at % 2 + 1}"))
+    expect result.exit_code == 124 and result.stderr.contains(`item "round 2", at line 2.`)
+  })
+}
+
+test "a counter beside an item's name isn't progress" {
+  (options, lines) = each(
+    ("", List.filled_by(5, at => "PROGRESS: lamp (turn {at + 1})")),
+    (`--progress 'Score: {score}'`, List.filled_by(5, at => "Score: 10  Moves: {at + 57}")),
+  )
+  with_bot(Script {}, () => {
+    result = replayed(options, lines)
+    expect result.exit_code == 124 and result.stderr.contains("(lines 2 to 4)")
+  })
+}
+
 test "a wrong command line starts nothing" {
   arguments = each(
     "",
