@@ -22,6 +22,58 @@ test "a stamp doesn't make an item look new" {
   expect found(`{item}: Taken`, "[9] lamp: Taken") == found(`{item}: Taken`, "[10] lamp: Taken")
 }
 
+const patterns: List<Text> = [`PROGRESS: {item}`, `Got {item}!`, `{item} is done`]
+
+// Returns the items in a line that fills in `pattern` with `name`.
+fn named(pattern: Str, name: Str) -> List<Item> {
+  parsed = Pattern.read(pattern) else panic("the pattern is valid")
+  stripper = stamps.Stripper.new(:counters, ["Zug", "ход", "game day"])
+  items = parsed.items_in(pattern.replace(`{item}`, name), stripper)
+  expect items.size == 1
+  items
+}
+
+// In these, N stands for the counter's value, and T for the last digit of a timestamp.
+fn fill(shape: Str, value: Int, time: Int) -> Text {
+  shape.replace("N", "{value}").replace("T", "{time}")
+}
+
+test "a name that's only a counter is new when its numbers are, whatever the time" {
+  pattern = each(patterns)
+  counter = each("round", "Step", "moves", "zug", "ход", "game day")
+    + each(" N", "N", ": N", " #N", "=N", " N/10", " 1/N", " 1.N", " (N%)")
+  shape = each(
+    counter,
+    "{counter} [20:33:0T]",
+    "{counter} (Tms)",
+    "[20:33:0T] {counter}",
+    "2027-01-0T 8:33 pm - {counter}",
+  )
+  first = named(pattern, fill(shape, 1, time: 1))
+  expect named(pattern, fill(shape, 1, time: 2)) == first
+  expect named(pattern, fill(shape, 2, time: 1)) != first
+}
+
+test "in any other name, a counter makes nothing new" {
+  pattern = each(patterns)
+  shape = each(
+    "lamp (turn N)",
+    "picture frame N",
+    "10  Moves: N",
+    "(turn N)",
+    "[20:33:0T] (turn N)",
+    "[20:33:0T] 10 turn N",
+    "turn N: lamp",
+    "turn N: 灯",
+    "turn N é",
+    "turn N at 20:33:0T",
+    "turnip turn N",
+    "round 2 turn N",
+    "step N of 10",
+  )
+  expect named(pattern, fill(shape, 1, time: 1)) == named(pattern, fill(shape, 2, time: 2))
+}
+
 // The line has lost the space that it was printed with.
 expect found(`Score: {score} `, "Score: 5") == ["score 5"]
 
