@@ -52,9 +52,10 @@
 - An unfamiliar line ends the wandering. New progress doesn't make familiar lines unfamiliar.
 - A pattern matches anywhere in a line. The item runs to the first match of the text after the
   braces, or else to the end of the line. `--progress` replaces the default pattern.
-- An item's name loses its timestamps and counters, so `PROGRESS: step 5` and `PROGRESS: step 6` are
-  one item. `--progress 'step {step}'` tells them apart. `--strip numbers` doesn't apply to items,
-  and with `--strip times` they keep their counters.
+- An item's name loses its timestamps and counters, unless it begins with a counter's word and has no
+  other word. Timestamps don't count, even in front, so `[20:33:09] round 2` keeps its number. Any
+  other letter is a word, so `step 5 of 10` and `round 2b` lose theirs, as does `(round 2)`.
+- `--strip numbers` doesn't apply to items, and with `--strip times` they all keep their counters.
 - Once the bot has been asked to save, it's stopped even if it then makes progress or doesn't
   confirm the save. Any output that's printed after the request can confirm it, and none before.
 - `--save-signal` goes to the command alone, so a script that starts the bot should `exec` it.

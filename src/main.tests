@@ -193,7 +193,7 @@ test "--strip times ignores the clock, but not a counter" {
 }
 
 test "--strip times leaves the counter in an item's name too" {
-  with_bot(playing(List.filled_by(60, at => "PROGRESS: step {at}")), () => {
+  with_bot(playing(List.filled_by(60, at => "PROGRESS: picture frame {at}")), () => {
     expect headline("--patience 0s")
       == "circles: exact loop of 1 line, repeated 20 times (lines 2 to 21)"
     expect headline("--patience 0s --strip times") == "no report"

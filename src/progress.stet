@@ -47,12 +47,7 @@ pub fn Pattern.items_in(self, line: Str, stripper: stamps.Stripper) -> List<Item
   padded = line + @after[@after.trim_end().size..]
   var items = List<Item>(), rest = padded[..]
   while @first_match(rest) is some((found, after)) {
-    name = if @before.is_empty() {
-      stripper.strip_line(found)
-    } else {
-      stripper.strip_phrase(found)
-    }
-
+    name = stripper.strip_name(found, starts_line: @before.is_empty())
     if not name.is_empty() { items.push(Item { kind: @kind, name }) }
     rest = after
   }

@@ -18,6 +18,7 @@ const usual_labels: List<Label> = [
 const digits = ascii_set("0123456789")
 const label_separators = ascii_set(" \t:=#\"'\\")
 const leading_punctuation = ascii_set(" \t[]()<>#:|+-")
+const closing_punctuation = ascii_set(" \t])>:|,-")
 const no_space_after = ascii_set(`[({<#="'/`)
 const no_space_before = ascii_set(`])}>:;,.!?%"'/\`)
 
@@ -31,19 +32,46 @@ pub fn Stripper.new(level: Level = :counters, extra_labels: [Label] = []) -> Str
   Stripper { level, labels: usual_labels + extra_labels.map(label => Label(bare_label(label))) }
 }
 
-pub fn Stripper.strip_line(self, line: Str) -> Text { @strip(line, starts_line: true) }
+pub fn Stripper.strip_line(self, line: Str) -> Text { @strip(line, @level, starts_line: true) }
 
-// Strips text from the middle of a line, where a number isn't a stamp just for coming first.
-pub fn Stripper.strip_phrase(self, phrase: Str) -> Text { @strip(phrase, starts_line: false) }
+// Strips an item's name. One that's only a counter, such as "round 2", keeps its numbers, since
+// they are the progress. Unless the name `starts_line`, a number isn't a stamp just for coming
+// first.
+pub fn Stripper.strip_name(self, name: Str, starts_line: Bool) -> Text {
+  stripped = @strip(name, @level, starts_line)
+  if not stripped.contains(number_mark) { return stripped }
+  numbered = @strip(name, :times, starts_line)
+  if @is_only_counter(numbered) { numbered } else { stripped }
+}
 
-fn Stripper.strip(self, text: Str, starts_line: Bool) -> Text {
+// Whether `text` begins with a label and has no other word, apart from the marks of timestamps.
+fn Stripper.is_only_counter(self, text: Str) -> Bool {
+  words = after_leading_times(text).replace(time_mark, "")
+  @labels.any(label => {
+    words.first_bytes(label.size).equals_no_case_ascii(label)
+      and not words[label.size..].chars.any(unicode.is_letter)
+  })
+}
+
+// Skips any timestamps' marks at the start of `text`, with the punctuation that sets them off.
+fn after_leading_times(text: Str) -> Str {
+  var rest = text
+  while rest.cut_text(time_mark) is (before, some(after))
+      and before.skip(0, leading_punctuation) == before.size {
+    rest = after[after.skip(0, closing_punctuation)..]
+  }
+
+  rest
+}
+
+fn Stripper.strip(self, text: Str, level: Level, starts_line: Bool) -> Text {
   // A number is leading if the line has only stamps and punctuation before it.
   var stripped = "", rest = text, is_leading = starts_line
   while rest.find_in(digits) is some(at) {
     is_leading = is_leading and rest.skip(0, leading_punctuation) == at
     stripped.add(rest[..at])
     rest = rest[at..]
-    if @stamp(stripped, rest, is_leading) is some((mark, size)) {
+    if @stamp(stripped, rest, level, is_leading) is some((mark, size)) {
       rest = rest[size..].trim_start()
       add_mark(edit stripped, mark, rest)
     } else {
@@ -58,7 +86,7 @@ fn Stripper.strip(self, text: Str, starts_line: Bool) -> Text {
 }
 
 // If `rest`, which begins with a digit, begins with a stamp, returns its mark and its size.
-fn Stripper.stamp(self, before: Str, rest: Str, is_leading: Bool) -> (Text, Size)? {
+fn Stripper.stamp(self, before: Str, rest: Str, level: Level, is_leading: Bool) -> (Text, Size)? {
   is_labeled = @ends_with_label(before)
   after_time = after_date(rest)
     else after_clock(rest, needs_seconds: not is_leading and not is_labeled)
@@ -67,7 +95,7 @@ fn Stripper.stamp(self, before: Str, rest: Str, is_leading: Bool) -> (Text, Size
   if after_time is some(after) { return (time_mark, rest.size - after.size) }
 
   after = after_number(rest)
-  is_stripped = match @level {
+  is_stripped = match level {
     :times => false
     :counters => is_labeled and not has_shape(after, ",9")  // "move 3,4" names a place.
       or is_leading and is_line_counter(before, after)

@@ -125,8 +125,8 @@ test "a long row of numbers is stripped in one pass" {
 
 expect strip("turn 18,446,744,073,709,551,615") == "turn <n>"
 
-test "a phrase has no leading numbers" {
-  expect Stripper.new().strip_phrase("#3 key (turn 9)") == "#3 key (turn <n>)"
+test "a name in the middle of a line has no leading numbers" {
+  expect Stripper.new().strip_name("#3 key (turn 9)", starts_line: false) == "#3 key (turn <n>)"
 }
 
 table Piece | text: Str {
