@@ -295,6 +295,27 @@ test "a counter beside an item's name isn't progress" {
   })
 }
 
+test "a bot that says it's stuck has made no progress" {
+  lines = [17, 18, 19].flat_map(turns => {
+    said: List<Text> = ["Hall", "NO PROGRESS: {turns} turns", "bot no_PROGRESS: {turns + 23} rooms"]
+    said
+  })
+
+  with_bot(Script {}, () => {
+    result = replayed("--strip numbers", lines)
+    expect result.exit_code == 124 and result.stderr.contains("It never declared any progress.")
+  })
+}
+
+test "a word that ends in 'no' denies nothing, and --progress matches anywhere" {
+  keys = List.filled_by(6, at => "piano PROGRESS: key {at + 1}")
+  laps = List.filled_by(4, at => "Hall\nAttic\nNO PROGRESS: {at + 17} turns")
+  with_bot(Script {}, () => {
+    expect replayed("--strip numbers", keys).exit_code == 0
+    expect replayed(`--strip numbers --progress 'PROGRESS: {item}'`, laps).exit_code == 0
+  })
+}
+
 test "a wrong command line starts nothing" {
   arguments = each(
     "",
