@@ -81,6 +81,28 @@ expect found(`Got{item}`, "Got ").is_empty()
 expect Pattern.read(each("", "Got *", `{item}`, `Got {}`, `{who} got {item}`)) is none
 expect Pattern.read("{Pattern.usual()}") == Pattern.usual()
 
+fn found_by_default(line: Str) -> List<Text> {
+  Pattern.usual().items_in(line, stamps.Stripper.new()).map(item => "{item.kind} {item.name}")
+}
+
+test "the word 'no' denies the default pattern, and no other" {
+  denial = each("", "bot ", "bot_", "[9]", "(", "→")
+    + each("no", "No", "nO", "NO")
+    + each("", " ", "   ", "_", "-", " - ", "_-_")
+    + "PROGRESS: 17 turns"
+  expect found_by_default(denial).is_empty()
+  expect found_by_default("{denial}, {denial}, then PROGRESS: lamp") == ["item lamp"]
+  expect found(`PROGRESS:{item}`, denial) == ["item 17 turns"]
+}
+
+test "nothing else in front of the default pattern denies it" {
+  before = each("", "piano", "CASINO", "año", "éno", "not", "n o", "no,", "no:", "no 1", "no more")
+  expect found_by_default(before + each("", " ", "_", "-") + "PROGRESS: key") == ["item key"]
+}
+
+// A search that went back over the line at each denial would run out of time.
+expect found_by_default("no PROGRESS:".repeat(200_000) + " lamp").is_empty()
+
 test "an item is new only once, and kinds are kept apart" {
   level = Item { kind: "level", name: "5" }
   score = Item { kind: "score", name: "5" }
