@@ -18,8 +18,6 @@
 - **Should an item keep its counters?** `PROGRESS: picture frame 2` counts as regaining
   `picture frame 1`. The other way around, `PROGRESS: lamp [42]` is new for each number, even with
   `--strip numbers`, as is `lamp (turn 9)` with `--strip times`. A closer `--progress` settles each.
-- **Should the default pattern match anywhere?** It does, so that a line can have any prefix. But then
-  `NO PROGRESS: 17 turns` declares a new item.
 - **Are there bots with very long lines, or none?** One that redraws by moving the cursor is judged in
   16 KiB pieces, and may never be stopped. Progress that's cut in two by a piece's end is missed.
   Cursor movements could end lines, but then every redrawn border would count as repetition.
@@ -52,6 +50,8 @@
 - An unfamiliar line ends the wandering. New progress doesn't make familiar lines unfamiliar.
 - A pattern matches anywhere in a line. The item runs to the first match of the text after the
   braces, or else to the end of the line. `--progress` replaces the default pattern.
+- The default pattern alone doesn't match straight after the whole word `no`, in any case, with only
+  spaces, `_`, `-` or nothing between. It may still match later in that line.
 - An item's name loses its timestamps and counters, unless it begins with a counter's word and has no
   other word. Timestamps don't count, even in front, so `[20:33:09] round 2` keeps its number. Any
   other letter is a word, so `step 5 of 10` and `round 2b` lose theirs, as does `(round 2)`.

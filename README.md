@@ -44,11 +44,12 @@ still at it after that. A longer loop counts as wandering, so if you raise `--lo
 Otherwise the exit code is the bot's own, or 2 for a wrong option, 125 if output was lost, 126 or
 127 if the bot can't be started, and 141 if the reader of the output went away.
 
-**Progress.** By default, `PROGRESS: lamp` declares an item. To use the game's own words, give
-`--progress 'You take the {item}.'` or `--progress 'Score: {score}'`, as often as you need. The word
-in braces is the kind of thing gained, so level 5 and score 5 are different. Something that the bot
-has never had before resets both allowances. A name loses its stamps, so `lamp (turn 9)` isn't new on
-every turn. But one that's only a counter, such as `round 2` or `step 5/10`, keeps its numbers.
+**Progress.** By default, `PROGRESS: lamp` declares an item, and `NO PROGRESS: 17 turns` doesn't. To
+use the game's own words, give `--progress 'You take the {item}.'` or `--progress 'Score: {score}'`,
+as often as you need. These match anywhere in a line. The word in braces is the kind of thing gained,
+so level 5 and score 5 are different. Something that the bot has never had before resets both
+allowances. A name loses its stamps, so `lamp (turn 9)` isn't new on every turn. But one that's only
+a counter, such as `round 2` or `step 5/10`, keeps its numbers.
 
 **Stripping.** Lines are compared without their colors, and without what `--strip` names:
 

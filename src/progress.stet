@@ -4,8 +4,9 @@ import ./stamps
 // Something gained, such as the item "lamp" or the level "3".
 pub data Item { kind: Text, name: Text }
 
-// How a line declares progress, written as in `You take the {item}.`
-pub type Pattern { before: Text, kind: Text, after: Text }
+// How a line declares progress, written as in `You take the {item}.` One that `is_deniable` doesn't
+// match straight after the word "no".
+pub type Pattern { before: Text, kind: Text, after: Text, is_deniable: Bool = false }
   where not (before.is_empty() and after.is_empty())
 
 pub Pattern is Shown {
@@ -23,8 +24,11 @@ pub Pattern is FromText {
   }
 }
 
-pub fn Pattern.usual() -> Pattern { Pattern { before: "PROGRESS:", kind: "item", after: "" } }
+pub fn Pattern.usual() -> Pattern {
+  Pattern { before: "PROGRESS:", kind: "item", after: "", is_deniable: true }
+}
 
+const word_gaps = ascii_set(" _-")
 const kind_letters = ascii_set_where(c => c is 'a'..='z' | 'A'..='Z' | '_')
 
 // Cuts at the first `{word}`. Any other brace is plain text, so a pattern can match JSON.
@@ -57,9 +61,20 @@ pub fn Pattern.items_in(self, line: Str, stripper: stamps.Stripper) -> List<Item
 
 // Returns the text in the hole, and what follows the match.
 fn Pattern.first_match(self, text: Str) -> (Str, Str)? {
-  rest = text[try text.find_bytes(@before) + @before.size..]
+  rest = try @after_opening(text)
   end = if @after.is_empty() { rest.size } else { try rest.find_bytes(@after) }
   (rest[..end].trim(), rest[end + @after.size..])
+}
+
+// Returns what follows the first `before` in `text` that isn't denied.
+fn Pattern.after_opening(self, text: Str) -> Str? {
+  var rest = text
+  loop {
+    at = try rest.find_bytes(@before)
+    is_denied = @is_deniable and stamps.ends_with_word(rest[..at].trim_end_chars(word_gaps), "no")
+    rest = rest[at + @before.size..]
+    if not is_denied { return rest }
+  }
 }
 
 // Every item that the bot has ever had. Nothing is forgotten, so nothing is new twice.

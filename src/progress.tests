@@ -79,7 +79,7 @@ expect found(`Score: {score} `, "Score: 5") == ["score 5"]
 
 expect found(`Got{item}`, "Got ").is_empty()
 expect Pattern.read(each("", "Got *", `{item}`, `Got {}`, `{who} got {item}`)) is none
-expect Pattern.read("{Pattern.usual()}") == Pattern.usual()
+expect Pattern.read("{Pattern.usual()}") == Pattern { ..Pattern.usual(), is_deniable: false }
 
 fn found_by_default(line: Str) -> List<Text> {
   Pattern.usual().items_in(line, stamps.Stripper.new()).map(item => "{item.kind} {item.name}")

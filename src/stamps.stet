@@ -107,10 +107,13 @@ fn Stripper.stamp(self, before: Str, rest: Str, level: Level, is_leading: Bool) 
 
 fn Stripper.ends_with_label(self, text: Str) -> Bool {
   words = bare_label(text)
-  @labels.any(label => {
-    words.last_bytes(label.size).equals_no_case_ascii(label)
-      and not ends_with_letter(words[..words.size - label.size])
-  })
+  @labels.any(label => ends_with_word(words, label))
+}
+
+// Whether `text` ends with `word`, in any case, and not just with the end of a longer word.
+pub fn ends_with_word(text: Str, word: Str) -> Bool {
+  text.last_bytes(word.size).equals_no_case_ascii(word)
+    and not ends_with_letter(text[..text.size - word.size])
 }
 
 fn bare_label(text: Str) -> Str {
