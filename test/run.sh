@@ -60,6 +60,10 @@ for own_code in 0 4; do
   done
 done
 
+expect_exit 3 --grace 200ms sh -c 'sleep 5 & echo hi; exit 3'
+echo hi | cmp - out
+echo 'circles: the bot left processes running, and they were killed' | cmp - err || fail 'wrong message'
+
 echo 'A bot that cannot be started is reported.'
 expect_exit 127 ./missing
 expect_text err "circles: can't run ./missing: no such file or folder"
