@@ -67,7 +67,7 @@
 - The bot counts as held up once 32 MiB is waiting, although its terminal takes a few kilobytes more.
   Without `--saved` no save is confirmed, so the report then says so too.
 - When the bot exits by itself, any process that it left behind has `--grace` to finish. Then it's
-  killed, and a line on standard error says so.
+  killed, and a line on standard error says so, after the output and before any report.
 - The bot's parent is a second copy of circles, which `ps` shows as /proc/self/exe.
 - A counter's word comes before its number, with only spaces, quotes, `\`, `:`, `=` or `#` between.
 - The spaces around a stripped number are ignored too, so a report may space it differently.

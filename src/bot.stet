@@ -17,6 +17,7 @@ pub type Bot {
   output: net.ConnId,
   pub readonly lost_output: io.Error? = none,  // Why its output is no longer passed on.
   pub readonly was_held_up: Bool = false,  // Whether a full spool has kept it from being read.
+  pub readonly left_processes: Bool = false,  // Whether any outlived it, and had to be killed.
   pub readonly printed: ProofOnly<List<u8>> = proof_only([]),  // All that has been read of it.
 }
 
@@ -102,7 +103,17 @@ pub fn Bot.wait_for_exit(
 
   // A slow reader may have kept us past the deadline, while the bot ended in good time.
   time_left = if Exec.has_ended(@child) { forever } else { deadline - Clock.monotonic() }
-  leader.exit_code(tasks.limit_waits(time_left, () => exec.wait_for_end(@child)))
+  tasks.limit_waits(time_left, () => @await_end())
+}
+
+// Waits for it to end, notes whether it left processes, and returns its exit code. Returns none if
+// the wait is cut short.
+fn Bot.await_end(edit self) -> u8? {
+  @left_processes = try exec.wait_and_kill_leftovers(@child)
+
+  // A wait that reaped it could print the runtime's own message about those processes.
+  Exec.defer_reaping(@child, true)
+  leader.exit_code(exec.wait_for_end(@child))
 }
 
 // Writes to the bot's input, and returns whether all of `text` went in by the deadline.
@@ -136,7 +147,10 @@ pub fn Bot.stop(edit self, grace: Duration) -> Ending {
 }
 
 fn Bot.terminate(edit self, grace: Duration) -> Ending {
-  if Exec.has_ended(@child) { return :exited }
+  if Exec.has_ended(@child) {
+    _ = @await_end()
+    return :exited
+  }
 
   // If this can't be sent, the kill below still follows.
   _ = Exec.signal(@child, :term, group: true)

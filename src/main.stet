@@ -82,7 +82,8 @@ fn intervene(edit running: Bot, verdict: Verdict, plan: saving.Plan, grace: Dura
     "{outcome.description()} {ending.description}{excuse}"
   })
 
-  // This comes last, so that none of the bot's output scrolls it away.
+  // These come last, so that none of the bot's output scrolls them away.
+  report_leftovers(running)
   io.print_error("\n{report.describe(verdict)}\n{last_line}")
   match verdict.finding {
     :exact(_) => exact_loop_code
@@ -92,9 +93,10 @@ fn intervene(edit running: Bot, verdict: Verdict, plan: saving.Plan, grace: Dura
 
 // Returns the bot's own exit code, unless lost output or a signal means that it has to be stopped.
 fn see_out(edit running: Bot, grace: Duration) -> u8 {
-  if running.lost_output is none and running.wait_for_exit() is some(code) { return code }
-  _ = running.stop(grace)
-  failure_code
+  own_code = if running.lost_output is none { running.wait_for_exit() } else { none }
+  if own_code is none { _ = running.stop(grace) }
+  report_leftovers(running)
+  own_code else failure_code
 }
 
 fn lead(options: Options) -> u8 {
@@ -111,6 +113,12 @@ fn report_start_failure(program: Str, failure: leader.StartFailure) -> u8 {
       code = if cause is :missing { not_found_code } else { not_runnable_code }
       io.report(code, "circles: can't run {program}: {cause}")
     }
+  }
+}
+
+fn report_leftovers(ended: Bot) {
+  if ended.left_processes {
+    io.print_error("circles: the bot left processes running, and they were killed")
   }
 }
 

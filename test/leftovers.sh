@@ -43,4 +43,10 @@ grace=30s
 try_endings '' ''
 try_endings '' 'sleep 0.2 &'
 
+# Where both streams go to one slow reader, the line follows all of the output.
+timeout 60 "$PROGRAM" --repeats 2 --patience 0s --save-wait 30s --grace 100ms \
+  sh -c 'sleep 100 & echo Hall; echo Hall; read request; seq 100000' 2>&1 | { sleep 3; cat > out; }
+{ echo Hall; echo Hall; seq 100000; echo "$message"; echo; } > expected
+sed '/^circles: exact loop/,$d' out | cmp expected - || status=1
+
 exit $status
