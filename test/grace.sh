@@ -3,16 +3,13 @@
 set -eu
 
 cat > bot.py <<'PYTHON'
-import os, signal, time
+import signal, time
 
-def clean_up(*_):
-    time.sleep(0.3)
-    open("cleaned_up", "w").close()
-    os._exit(0)
-
-signal.signal(signal.SIGTERM, clean_up)
+signal.pthread_sigmask(signal.SIG_BLOCK, {signal.SIGTERM})
 print("Hall\nHall", flush=True)
-time.sleep(100)
+signal.sigwait({signal.SIGTERM})
+time.sleep(0.3)
+open("cleaned_up", "w").close()
 PYTHON
 
 status=0

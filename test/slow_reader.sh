@@ -15,19 +15,17 @@ tail -n 1 err | grep -qxF 'The bot was asked to save, and confirmed that it had.
 
 # It prints so many bytes as it saves, and so many as it ends.
 cat > bot.py <<'PYTHON'
-import os, signal, sys, time
+import os, signal, sys
 
 saving_bytes, ending_bytes = map(int, sys.argv[1:])
 
-def end(*_):
-    os.write(1, b"z" * ending_bytes + b"Goodbye\n")
-    os._exit(0)
-
-signal.signal(signal.SIGTERM, end)
+# Python can miss a handler's signal that comes just before a sleep, so this waits for it instead.
+signal.pthread_sigmask(signal.SIG_BLOCK, {signal.SIGTERM})
 os.write(1, b"Hall\nHall\n")
 sys.stdin.readline()
 os.write(1, b"." * saving_bytes + b"Game saved\n")
-time.sleep(100)
+signal.sigwait({signal.SIGTERM})
+os.write(1, b"z" * ending_bytes + b"Goodbye\n")
 PYTHON
 
 cat > reader.py <<'PYTHON'
