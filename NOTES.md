@@ -1,34 +1,13 @@
 # Notes
 
 ## Open questions about the spec
-- **How does the bot take a request to save?** The spec doesn't say. By default it's sent the line
-  `save` on its standard input. A signal can be chosen instead.
-- **Which numbers are counters?** Stripping every number would make "Room 12" and "Room 13" the
-  same place, and stop a bot that's exploring. So only numbers that are marked as a time or a count
-  are stripped, unless the user asks for more.
-- **Is an allowance an amount of output or of time?** It's both: so many laps or familiar lines,
-  and then some time in which the bot still doesn't get out. A map with twenty equal rows is
-  printed in an instant, and shouldn't end the night's run.
-- **Should a number that may name a place be stripped?** The first number goes in `move 3, 4` and
-  `(12.345, 4.000)`, both in `move 3,200`, and the room in `20:33:09,17,forest`. A bot whose lines
-  differ in nothing else is stopped while it explores. Keeping them would miss some real stamps.
-- **Should more stamps be stripped by default?** `42. Hall`, `42 turns`, `turn(42)`, `[42/900]`,
-  `12.34 Hall` and `INFO 1799353989` are kept, and so is `mem 5120kB`. One such line now and then is
-  enough for a looping bot never to be stopped. `--strip numbers` catches them all.
-- **Should an item keep its counters?** `PROGRESS: picture frame 2` counts as regaining
-  `picture frame 1`. The other way around, `PROGRESS: lamp [42]` is new for each number, even with
-  `--strip numbers`, as is `lamp (turn 9)` with `--strip times`. A closer `--progress` settles each.
-- **Are there bots with very long lines, or none?** One that redraws by moving the cursor is judged in
-  16 KiB pieces, and may never be stopped. Progress that's cut in two by a piece's end is missed.
-  Cursor movements could end lines, but then every redrawn border would count as repetition.
-- **Should patience pause during a silence?** It doesn't, so twenty equal rows, 30 quiet seconds and one
-  more such row are a loop. Pausing it would delay the verdict on a slow bot.
+None.
 
 ## Rules that must always hold
 1. A loop that I'm shown really was printed, back to back, at least as many times as I asked for.
 2. The loop that I'm shown isn't a shorter loop written out several times.
 3. When my bot finds something new, its allowance starts over.
-4. Picking up an item that it has had before buys the bot no time.
+4. Regaining an item that it has had before, `round 2` included, buys the bot no time.
 5. My bot is never stopped for being quiet.
 6. A bot that's going in circles is asked to save before it's stopped, and none of its processes
    is left running.
@@ -44,6 +23,9 @@
   control characters, however long. A line break ends any escape sequence. A no-break space is text.
 - A carriage return ends a line, and a line with over 16 KiB of text is judged in pieces of that
   size. Line numbers count line feeds, so they match a log of the output.
+- A cursor movement doesn't end a line, and progress that's cut in two by a piece's end is missed.
+- An allowance is both output and time: so many laps or familiar lines, and then `--patience`. So a
+  map with twenty equal rows, printed in an instant, doesn't end the run.
 - A verdict comes only with a line, and for an exact loop only at the end of a lap. Patience runs on
   through a silence, so a bot that comes back from one still in the same loop may be stopped then.
 - Wandering isn't reported while the output ends with three laps of an exact loop.
@@ -56,6 +38,7 @@
   other word. Timestamps don't count, even in front, so `[20:33:09] round 2` keeps its number. Any
   other letter is a word, so `step 5 of 10` and `round 2b` lose theirs, as does `(round 2)`.
 - `--strip numbers` doesn't apply to items, and with `--strip times` they all keep their counters.
+- The request to save is the line `save` on the bot's input, unless other lines or a signal are chosen.
 - Once the bot has been asked to save, it's stopped even if it then makes progress or doesn't
   confirm the save. Any output that's printed after the request can confirm it, and none before.
 - `--save-signal` goes to the command alone, so a script that starts the bot should `exec` it.
@@ -69,5 +52,9 @@
 - When the bot exits by itself, any process that it left behind has `--grace` to finish. Then it's
   killed, and a line on standard error says so, after the output and before any report.
 - The bot's parent is a second copy of circles, which `ps` shows as /proc/self/exe.
+- By default, only numbers that are marked as a time or a count are stripped. So `Room 12`, `42. Hall`,
+  `42 turns`, `turn(42)`, `[42/900]`, `12.34 Hall`, `INFO 1799353989` and `mem 5120kB` are kept.
+- A marked number is stripped even if it names a place: the first in `move 3, 4` and `(12.345, 4.000)`,
+  both in `move 3,200`, and the room in `20:33:09,17,forest`.
 - A counter's word comes before its number, with only spaces, quotes, `\`, `:`, `=` or `#` between.
 - The spaces around a stripped number are ignored too, so a report may space it differently.

@@ -69,6 +69,18 @@ so the bot saves and is stopped on time even if nobody reads. The reader then ge
 report comes last. Beyond 32 MiB the bot has to wait. If that was during `--save-wait` and no save
 was confirmed, the report ends with `A slow reader held it up.`
 
+If the bot exits by itself, any processes that it left get `--grace` to finish. Then they're killed,
+and a line on standard error says so.
+
+## Limits
+| If the bot prints | Then | To get around it |
+|-|-|-|
+| a place that reads as a stamp, such as `move 3, 4` | The 3 is stripped, so it may be stopped while it explores. | `--strip times`. No option keeps a place that reads as a time, such as a leading `(12.345, 4.000)`. |
+| a counter that's kept, such as `42 turns` | Each such line is unfamiliar, so it may never be stopped. | `--strip numbers`, or `--counter WORD` if a word comes before the number |
+| the item `picture frame 2` | The 2 is taken for a counter, so it isn't new after `picture frame 1`. | `--strip times`, or `--progress 'picture frame {frame}'` beside your other patterns |
+| the item `lamp [42]` | It's new for each number, so the bot may never be stopped. | `--progress 'PROGRESS: {item} ['`, with `--strip numbers` to make the lines equal too |
+| no line breaks, as when it draws by moving the cursor | It's judged in pieces of 16 KiB, so it may never be stopped, and progress that's cut in two is missed. | There's no option for this. |
+
 ## What's proved
 These hold for any output, however it's cut into chunks, from the bytes that are read from the bot
 to the verdict that it's stopped for, and by the numbers in the parsed options. They take each
