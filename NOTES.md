@@ -1,20 +1,26 @@
 # Notes
 
 ## Open questions about the spec
-None.
+- Should `--ignore` and `--state` see the whole of a line that's over 16 KiB? For now each piece
+  counts as a line, as it does everywhere else, so only the piece that has the text is ignored.
 
 ## Rules that must always hold
-1. A loop that I'm shown really was printed, back to back, at least as many times as I asked for.
+1. A loop that I'm shown really was printed, back to back among the compared lines, as often as it
+   says, which is at least as many times as I asked for.
 2. The loop that I'm shown isn't a shorter loop written out several times.
-3. When my bot finds something new, its allowance starts over.
+3. When my bot finds something new, its allowance starts over, even if that line is skipped.
 4. Regaining an item that it has had before, `round 2` included, buys the bot no time.
 5. My bot is never stopped for being quiet.
 6. A bot that's going in circles is asked to save before it's stopped, and none of its processes
    is left running.
-7. A bot that keeps going in circles is stopped in the end.
+7. A bot that keeps going in circles, in lines that I don't ignore, is stopped in the end, even if
+   my `--state` pattern never matches.
 8. The wandering, the way in and the line numbers that I'm shown are the real ones.
 9. While under 32 MiB of output is waiting, how fast I read it never decides whether my bot gets to
    save, and I lose none of it.
+10. Ignored lines that declare nothing new, however many and wherever they fall, bring on or put off
+    a verdict no more than silence would.
+11. No verdict comes with a skipped line, and a night of them doesn't make memory grow.
 
 ## Other rules that a user would notice
 - The bot's output and errors go to one terminal, so that it prints each line at once. Both come
@@ -26,8 +32,13 @@ None.
 - A cursor movement doesn't end a line, and progress that's cut in two by a piece's end is missed.
 - An allowance is both output and time: so many laps or familiar lines, and then `--patience`. So a
   map with twenty equal rows, printed in an instant, doesn't end the run.
-- A verdict comes only with a line, and for an exact loop only at the end of a lap. Patience runs on
-  through a silence, so a bot that comes back from one still in the same loop may be stopped then.
+- A verdict comes only with a compared line, and for an exact loop only at the end of a lap. Patience
+  runs on through silence and skipped lines, so a bot that comes back from them still in the same
+  loop may be stopped then.
+- Any white space at the end of an `--ignore` text, tabs too, matches the end of a line.
+- An empty value is no value. A line that only declares progress has none, and adds to the gap.
+- States are compared as text, so a line that's compared whole and reads `room=Hall` equals a line
+  whose one value is the room `Hall`.
 - Wandering isn't reported while the output ends with three laps of an exact loop.
 - An unfamiliar line ends the wandering. New progress doesn't make familiar lines unfamiliar.
 - A pattern matches anywhere in a line. The item runs to the first match of the text after the
@@ -37,7 +48,8 @@ None.
 - An item's name loses its timestamps and counters, unless it begins with a counter's word and has no
   other word. Timestamps don't count, even in front, so `[20:33:09] round 2` keeps its number. Any
   other letter is a word, so `step 5 of 10` and `round 2b` lose theirs, as does `(round 2)`.
-- `--strip numbers` doesn't apply to items, and with `--strip times` they all keep their counters.
+- `--strip numbers` doesn't apply to items or to `--state` values, and with `--strip times` they all
+  keep their counters.
 - The request to save is the line `save` on the bot's input, unless other lines or a signal are chosen.
 - Once the bot has been asked to save, it's stopped even if it then makes progress or doesn't
   confirm the save. Any output that's printed after the request can confirm it, and none before.
