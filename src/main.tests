@@ -316,6 +316,34 @@ test "a word that ends in 'no' denies nothing, and --progress matches anywhere" 
   })
 }
 
+test "ignored lines don't hide a loop" {
+  output = "Hall\nAttic\nstats: 1 nodes\nHall\n\nstats: 2 nodes\nAttic\nHall\nAttic"
+  with_bot(Script {}, () => {
+    expect replayed("", [output]).exit_code == 0
+    result = replayed("--ignore stats:", [output])
+    expect result.exit_code == 124
+    expect result.stderr.contains("exact loop of 2 lines, repeated 3 times (lines 1 to 9)")
+  })
+}
+
+test "an ignored spinner isn't a loop, even in color" {
+  word = each("thinking", "\u{1b}[1mthink\u{1b}[ming")
+  lines: List<Text> = ["Hall", "{word} |\r{word} /\r".repeat(6), "Attic"]
+  with_bot(Script {}, () => {
+    expect replayed("--ignore thinking --wander 3", lines).exit_code == 0
+  })
+}
+
+test "patience runs on through ignored lines, but no verdict comes with one" {
+  (last, expected) = each(
+    ("Attic", "no report"),
+    ("Hall", "circles: exact loop of 1 line, repeated 4 times (lines 1 to 44)"),
+  )
+  with_bot(playing(words("Hall Hall Hall {"thinking ".repeat(40)} {last}")), () => {
+    expect headline("--repeats 3 --ignore thinking") == expected
+  })
+}
+
 test "a wrong command line starts nothing" {
   arguments = each(
     "",
@@ -326,6 +354,8 @@ test "a wrong command line starts nothing" {
     "--strip colors bot",
     "--progress lamp bot",
     "--counter '#' bot",
+    "--ignore '' bot",
+    "--ignore stats --ignore '  ' bot",
     "--patience=-1s bot",
     "--save-line s --save-signal usr1 bot",
   )
@@ -351,6 +381,13 @@ test "the bot is stopped when it confirms the save, and no sooner" {
     expect process.wait_for_exit(1s) == 124
     expect process.stdout().ends_with("Game Saved")
     expect process.stderr().ends_with("and confirmed that it had. It was stopped.\n")
+  })
+}
+
+test "a skipped line can confirm the save" {
+  with_bot(asked_to_save([:stdout("log: Saved\n"), :sleep(24h)]), () => {
+    result = run_command("{at_once} --saved Saved --ignore log: bot")
+    expect result.stderr.ends_with("and confirmed that it had. It was stopped.\n")
   })
 }
 

@@ -1,13 +1,12 @@
 // Takes a bot's output from raw bytes to a verdict.
 import ./journal { Observation }
-import ./lines { Line, lines_in }
-import ./progress { Pattern }
-import ./stamps { Stripper }
+import ./lines { lines_in }
+import ./reading { Reader }
 import ./verdicts { Rules, Verdict }
 import ./watch { Watch }
 
 pub type Monitor { splitter: lines.Splitter, reader: Reader, watch: Watch }
-  // The log has the output's lines, with their real numbers, and skips none.
+  // The log has the output's lines, with their real numbers, and omits none.
   claim @watch.log().map(seen => seen.line.as_spec()).is_prefix_of(lines_in(@splitter.output))
   claim every seen in @watch.log() { seen == @reader.read(seen.line, seen.time) }
   // It hasn't gone past a line that called for a verdict.
@@ -28,31 +27,8 @@ pub spec fn Monitor.is_all_clear(self) -> Bool {
   @log().size == lines_in(@output()).size and not verdicts.is_due(@log(), @rules())
 }
 
-// Finds a line's state and its items.
-type Reader { line_stripper: Stripper, item_stripper: Stripper, patterns: List<Pattern> }
-
-fn Reader.read(self, take line: Line, time: MonotonicTime) -> Observation {
-  claim result.line == line and result.time == time
-
-  state = @line_stripper.strip_line(line.text)
-  items = @patterns.flat_map(pattern => pattern.items_in(line.text, @item_stripper))
-  Observation { line, state, items, time }
-}
-
-pub fn Monitor.new(
-  rules: Rules,
-  level: stamps.Level,
-  counter_labels: [stamps.Label],
-  patterns: [Pattern],
-) -> Monitor {
+pub fn Monitor.new(rules: Rules, take reader: Reader) -> Monitor {
   claim result.rules() == rules and result.output().size == 0 and result.is_all_clear()
-
-  reader = Reader {
-    line_stripper: Stripper.new(level, counter_labels),
-    // An item is often a number, such as a score, so it never loses all of its numbers.
-    item_stripper: Stripper.new(if level is :numbers { :counters } else { level }, counter_labels),
-    patterns: if patterns.is_empty() { [Pattern.usual()] } else { copy patterns },
-  }
 
   Monitor { splitter: lines.Splitter.new(), reader, watch: Watch.new(rules) }
 }

@@ -3,6 +3,7 @@ import cli
 import unix
 import ./monitor { Monitor }
 import ./progress
+import ./reading { Reader }
 import ./saving
 import ./stamps
 import ./verdicts { Count }
@@ -10,6 +11,7 @@ import ./verdicts { Count }
 // Runs COMMAND, and stops it if its output shows that it's going in circles.
 pub data Options {
   progress: List<progress.Pattern>,  // how a line declares progress (default 'PROGRESS: {item}')
+  ignore: List<Phrase>,              // skip every line that contains this text
   strip: stamps.Level = :counters,   // what to ignore when lines are compared
   counter: List<stamps.Label>,       // a word that comes before a counter, as "turn" does
   repeats: verdicts.Repeats = 20,    // laps allowed to an exact loop
@@ -29,6 +31,7 @@ pub data Options {
 
 pub Options is cli.Cli {
   progress as "--progress PATTERN"
+  ignore as "--ignore TEXT"
   strip as "--strip"
   counter as "--counter WORD"
   patience as "--patience TIME"
@@ -82,5 +85,5 @@ pub fn Options.monitor(self) -> Monitor {
     context: @context,
   }
 
-  Monitor.new(rules, @strip, @counter, @progress)
+  Monitor.new(rules, Reader.new(@strip, @counter, @progress, @ignore))
 }

@@ -1,9 +1,10 @@
 // What a verdict says, when one is due, and what makes it true. The spec functions here read only
-// the log of the whole run, and nothing that the watch keeps.
+// the log of the whole run, and nothing that the watch keeps. Where they count lines, or index
+// them by `first` and `end`, they mean the compared ones.
 part verdicts_laws, verdicts_liveness
 
 import ./cycles
-import ./journal { Entry, Gain, Observation }
+import ./journal { Entry, Gain, Observation, compared }
 import ./progress { Item }
 
 pub type Repeats = Int where 2 <= it <= 1 << 56
@@ -28,8 +29,13 @@ pub data Verdict { finding: Finding, entry: Entry, line_number: Int, last_gain: 
 
 // Whether the log's last line calls for a verdict.
 pub spec fn is_due(log: [Observation], rules: Rules) -> Bool {
+  if not ends_compared(log) { return false }
   is_wandering_due(log, rules)
     or any period in 1..=rules.longest_loop { is_loop_due(log, rules, period) }
+}
+
+pub spec fn ends_compared(log: [Observation]) -> Bool {
+  log.last() is some(seen) and seen.state() is not none
 }
 
 pub spec fn is_wandering_due(log: [Observation], rules: Rules) -> Bool {
@@ -45,7 +51,8 @@ pub spec fn is_true(verdict: Verdict, log: [Observation], rules: Rules) -> Bool 
   }
 
   is_found
-    and journal.is_way_in(verdict.entry, log, log.size - line_count, rules.context)
+    and ends_compared(log)
+    and journal.is_way_in(verdict.entry, log, compared(log).size - line_count, rules.context)
     and verdict.line_number == log[log.size - 1].line.number
     and journal.is_last_gain(verdict.last_gain, log)
 }
@@ -99,32 +106,36 @@ pub spec fn has_outlasted(
   allowance: Int,
   patience: Duration,
 ) -> Bool {
-  used_up_at(log, log.size - line_count, allowance) is some(since)
+  used_up_at(log, compared(log).size - line_count, allowance) is some(since)
     and log[log.size - 1].time - since >= patience
 }
 
-// When the lines from `log[first]` on used up an allowance of lines, if they have.
+// When the lines from `first` on used up an allowance of lines, if they have.
 pub spec fn used_up_at(log: [Observation], first: Int, allowance: Int) -> MonotonicTime? {
   last = first + allowance - 1
-  if 0 <= last < log.size { log[last].time } else { none }
+  if 0 <= last < compared(log).size { compared(log)[last].time } else { none }
 }
 
 // The states of all the lines since the last new progress.
 pub spec fn since_progress(log: [Observation]) -> [Text] {
-  claim result.size <= log.size
-  claim every at, state in result { state == log[log.size - result.size + at].state }
+  spec all = compared(log)
+  claim result.size <= all.size
+  claim every at, state in result { state == all[all.size - result.size + at].state }
 
   seen = log.last() else return []
   earlier = log[..log.size - 1]
-  if journal.is_progress(earlier, seen) { [] } else { since_progress(earlier) + [seen.state] }
+  if journal.is_progress(earlier, seen) { return [] }
+  state = seen.state() else return since_progress(earlier)
+  since_progress(earlier) + [state]
 }
 
 // The states of all the lines since the last that was unfamiliar or had new progress.
 pub spec fn familiar_run(log: [Observation], memory: Int) -> [Text] {
-  claim result.size <= log.size
+  claim result.size <= compared(log).size
 
   seen = log.last() else return []
   earlier = log[..log.size - 1]
-  if journal.novelty_of(earlier, seen, memory) is not :familiar { return [] }
-  familiar_run(earlier, memory) + [seen.state]
+  if journal.novelty_of(earlier, seen, memory) is :progress | :unfamiliar { return [] }
+  state = seen.state() else return familiar_run(earlier, memory)
+  familiar_run(earlier, memory) + [state]
 }

@@ -32,7 +32,7 @@ pub proof fn regaining_buys_no_time(log: [Observation], padded: [Observation], r
 // Whether `padded` is like `log`, but for lines that also declare items which the bot has had.
 pub spec fn only_regains_more(padded: [Observation], log: [Observation]) -> Bool {
   padded.size == log.size and every at, seen in log {
-    padded[at].state == seen.state
+    padded[at].state() == seen.state()
       and padded[at].time == seen.time
       and (every item in seen.items { padded[at].items.has(item) })
       and every item in padded[at].items {

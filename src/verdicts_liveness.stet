@@ -114,7 +114,7 @@ proof fn stall_is_counted(log: [Observation], first: Int, end: Int) {
   claim stalled.size >= end - first
   claim stalled == journal.states_of(log)[end - stalled.size..end]
   claim if end > first {
-    stalled == since_progress(log[..end - 1]) + [log[end - 1].state]
+    stalled == since_progress(log[..end - 1]) + [compared(log)[end - 1].state]
   }
 
   if end > first { stall_is_counted(log, first, end - 1) }

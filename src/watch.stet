@@ -1,7 +1,7 @@
-// Decides when a bot has gone in circles for too long. A verdict only ever comes with a line of
-// output, so silence can't cause one.
+// Decides when a bot has gone in circles for too long. A verdict only ever comes with a compared
+// line, so neither silence nor a skipped line can cause one.
 import ./cycles
-import ./journal { Entry, Journal, Observation }
+import ./journal { Entry, Journal, Observation, compared }
 import ./verdicts { Finding, Rules, Verdict, Wandering, familiar_run, since_progress }
 
 pub type Watch { pub readonly rules: Rules, past: Journal, stretch: Stretch }
@@ -39,7 +39,7 @@ spec fn follows(
   log: [Observation],
   rules: Rules,
 ) -> Bool {
-  first = log.size - verdicts.lines_in_loop(log, period)
+  first = compared(log).size - verdicts.lines_in_loop(log, period)
   not cycles.is_in_loop(since_progress(log), period)
     or suspects.get(period) is some(suspect)
       and suspect.began_at(log, first, rules.repeats * period, rules.context)
@@ -50,10 +50,10 @@ spec fn is_streak_of(streak: Streak?, log: [Observation], rules: Rules) -> Bool 
   Streak { suspect, wandering } = streak else return run.size == 0
   run.size > 0
     and verdicts.is_tally(wandering, run)
-    and suspect.began_at(log, log.size - run.size, rules.wander, rules.context)
+    and suspect.began_at(log, compared(log).size - run.size, rules.wander, rules.context)
 }
 
-// Whether this is the suspect for lines that began at `log[first]`, with an allowance of lines.
+// Whether this is the suspect for the compared lines from `first` on, with an allowance of lines.
 spec fn Suspect.began_at(
   self,
   log: [Observation],
@@ -91,8 +91,13 @@ pub fn Watch.observe(edit self, seen: Observation) -> Verdict? {
   }
 
   // Regaining an item doesn't.
-  claim if not is_progress {
-    @stretch.tracker.history == old @stretch.tracker.history + [seen.state]
+  claim if not is_progress and seen.state() is some(state) {
+    @stretch.tracker.history == old @stretch.tracker.history + [state]
+  }
+
+  // Any other skipped line leaves the laps, the familiar lines in a row and the timers alone.
+  claim if not is_progress and seen.state() is none {
+    result is none and identical(@stretch, old @stretch)
   }
 
   // A verdict comes just when one is due, and it's true.
@@ -105,32 +110,40 @@ pub fn Watch.observe(edit self, seen: Observation) -> Verdict? {
     return none
   }
 
-  @stretch.tracker.push(seen.state)
+  state = try seen.state()
+  @stretch.tracker.push(state)
   if novelty is :familiar {
-    extend_streak(edit @stretch.streak, seen, @past, @rules)
+    extend_streak(edit @stretch.streak, state, seen.time, @past, @rules)
   } else {
     @stretch.streak = none
   }
 
   loops = @stretch.tracker.completed_loops()
-  follow_loops(edit @stretch.suspects, loops, seen, @past, @rules)
+  follow_loops(edit @stretch.suspects, loops, seen.time, @past, @rules)
   (finding, entry) = try (@outlasting_loop(loops, seen.time) else @outlasting_streak(seen.time))
   Verdict { finding, entry, line_number: seen.line.number, last_gain: @past.last_gain }
 }
 
-// Counts the laps that `seen` completed. Every loop is followed, since a short one may keep
-// starting and ending inside a longer one.
+// Whether the log's last line was compared, arrived at `now`, and had no new progress.
+spec fn has_stalled(log: [Observation], now: MonotonicTime) -> Bool {
+  log.last() is some(seen)
+    and seen.state() is not none
+    and seen.time == now
+    and not journal.is_progress(before_last(log), seen)
+}
+
+// Counts the laps that the latest line completed. Every loop is followed, since a short one may
+// keep starting and ending inside a longer one.
 fn follow_loops(
   edit suspects: Map<Size, Suspect>,
   loops: [cycles.Loop],
-  seen: Observation,
+  now: MonotonicTime,
   past: Journal,
   rules: Rules,
 ) {
   spec earlier = before_last(past.log)
   spec states = since_progress(past.log)
-  proved require is_kept_by(past, rules) and past.log == earlier + [seen]
-  proved require states == since_progress(earlier) + [seen.state]
+  proved require is_kept_by(past, rules) and has_stalled(past.log, now)
   proved require cycles.are_completed(loops, states, rules.longest_loop)
   proved require every period in 1..=rules.longest_loop {
     follows(suspects, period, earlier, rules)
@@ -145,12 +158,12 @@ fn follow_loops(
         or identical(suspects.get(period), (old suspects).get(period))
     }
 
-    follow_loop(edit suspects, found, seen, past, rules)
+    follow_loop(edit suspects, found, now, past, rules)
   }
 
   prove every period in 1..=rules.longest_loop { follows(suspects, period, past.log, rules) } by {
     if not cycles.completes_lap(states, period) {
-      mid_lap_needs_no_change(old suspects, period, earlier, seen, rules)
+      mid_lap_needs_no_change(old suspects, period, past.log, now, rules)
     }
   }
 }
@@ -158,13 +171,12 @@ fn follow_loops(
 fn follow_loop(
   edit suspects: Map<Size, Suspect>,
   found: cycles.Loop,
-  seen: Observation,
+  now: MonotonicTime,
   past: Journal,
   rules: Rules,
 ) {
   spec earlier = before_last(past.log)
-  proved require is_kept_by(past, rules) and past.log == earlier + [seen]
-  proved require since_progress(past.log) == since_progress(earlier) + [seen.state]
+  proved require is_kept_by(past, rules) and has_stalled(past.log, now)
   proved require cycles.is_completed(found, since_progress(past.log), rules.longest_loop)
   proved require follows(suspects, found.cycle.size, earlier, rules)
   claim follows(suspects, found.cycle.size, past.log, rules)
@@ -173,8 +185,9 @@ fn follow_loop(
   }
 
   period = found.cycle.size
-  proof cycles.laps_are_alike(since_progress(past.log), period)
-  proof cycles.loop_goes_on(since_progress(earlier), seen.state, period)
+  spec states = since_progress(past.log)
+  proof cycles.laps_are_alike(states, period)
+  proof cycles.loop_goes_on(since_progress(earlier), states[states.size - 1], period)
   prove found.laps >= 2
   if found.laps == 2 {
     suspects[period] = Suspect { entry: past.entry_of_last(2 * period) }
@@ -184,7 +197,7 @@ fn follow_loop(
     // So this can't panic.
     prove suspects.has(period)
     edit suspect = suspects.get(period) else panic("every loop has a second lap")
-    suspect.overdue_since = seen.time
+    suspect.overdue_since = now
   }
 }
 
@@ -192,15 +205,16 @@ proof fn mid_lap_needs_no_change(
   suspects: Map<Size, Suspect>,
   period: cycles.Period,
   log: [Observation],
-  seen: Observation,
+  now: MonotonicTime,
   rules: Rules,
 ) {
-  spec states = since_progress(log + [seen])
+  spec states = since_progress(log)
 
-  require states == since_progress(log) + [seen.state]
-  require follows(suspects, period, log, rules), not cycles.completes_lap(states, period)
+  require has_stalled(log, now)
+  require follows(suspects, period, before_last(log), rules),
+    not cycles.completes_lap(states, period)
 
-  claim follows(suspects, period, log + [seen], rules)
+  claim follows(suspects, period, log, rules)
 
   cycles.laps_are_alike(states, period)
   prove (rules.repeats - 1) * period % period == 0
@@ -218,7 +232,7 @@ fn Watch.outlasting_loop(self, loops: [cycles.Loop], now: MonotonicTime) -> (Fin
       and journal.is_way_in(
         entry,
         @log(),
-        @log().size - found.laps * found.cycle.size,
+        compared(@log()).size - found.laps * found.cycle.size,
         @rules.context,
       )
   } else {
@@ -248,19 +262,25 @@ fn Watch.outlasting_loop(self, loops: [cycles.Loop], now: MonotonicTime) -> (Fin
   none
 }
 
-// Adds `seen`, which is a familiar line and the latest in the journal.
-fn extend_streak(edit latest: Streak?, seen: Observation, past: Journal, rules: Rules) {
+// Adds the latest line in the journal, which is a familiar one.
+fn extend_streak(
+  edit latest: Streak?,
+  state: Str,
+  now: MonotonicTime,
+  past: Journal,
+  rules: Rules,
+) {
   spec earlier = before_last(past.log)
-  proved require is_kept_by(past, rules) and past.log == earlier + [seen]
+  proved require is_kept_by(past, rules) and has_stalled(past.log, now)
   proved require is_streak_of(latest, earlier, rules)
   proved require familiar_run(past.log, rules.memory)
-    == familiar_run(earlier, rules.memory) + [seen.state]
+    == familiar_run(earlier, rules.memory) + [state]
   claim is_streak_of(latest, past.log, rules)
 
   var streak = latest.take() else Streak { suspect: Suspect { entry: past.entry_of_last(1) } }
   streak.wandering.line_count += 1
-  streak.wandering.visits.increment(seen.state)
-  if streak.wandering.line_count == rules.wander { streak.suspect.overdue_since = seen.time }
+  streak.wandering.visits.increment(state)
+  if streak.wandering.line_count == rules.wander { streak.suspect.overdue_since = now }
   latest = streak
 }
 

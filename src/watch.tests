@@ -21,7 +21,7 @@ fn judge(letters: Str, rules: Rules = strict) -> Text {
     var items = List<Item>()
     if byte is 'A'..='Z' { items.push(Item { kind: "item", name: text }) }
     line = Line { number: at + 1, text }
-    seen = Observation { line, state: text, items, time: start + 1s * at }
+    seen = Observation { line, role: :whole(text), items, time: start + 1s * at }
     if watch.observe(seen) is some(verdict) { return summary(verdict) }
   }
 
