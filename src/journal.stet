@@ -4,6 +4,7 @@
 import ./familiar
 import ./lines { Line }
 import ./progress { Item }
+import ./transcript { Transcript }
 
 // A line, with the items that it declares, and the time when it arrived.
 pub data Observation { line: Line, role: Role, items: List<Item>, time: MonotonicTime }
@@ -21,9 +22,6 @@ pub fn Observation.state(self) -> Str? {
 }
 
 pub data Gain { item: Item, line_number: Int }
-
-// Where some repetition began, and the lines just before that.
-pub data Entry { line_number: Int, lead_in: List<Line> }
 
 pub type Novelty = progress | skipped | unfamiliar | familiar
 
@@ -69,64 +67,41 @@ pub spec fn is_last_gain(gain: Gain?, log: [Observation]) -> Bool {
     and not has_gained(earlier, item)
 }
 
-// Whether `entry` has the number of `compared(log)[first]`, and the last `context` lines before
-// that one which weren't ignored.
-pub spec fn is_way_in(entry: Entry, log: [Observation], first: Int, context: Int) -> Bool {
-  Compared { position, .. } = compared(log).get(first) else return false
-  entry.line_number == log[position].line.number
-    and entry.lead_in == last_lines(unignored(log[..position]), context)
-}
-
-pub spec fn unignored(log: [Observation]) -> [Line] {
-  seen = log.last() else return []
-  earlier = unignored(log[..log.size - 1])
-  if seen.role is :ignored { earlier } else { earlier + [seen.line] }
-}
-
-pub spec fn last_lines(all: [Line], count: Int) -> [Line] {
-  all[all.size - min(max(count, 0), all.size)..]
-}
-
 pub type Journal {
-  pub readonly reach: Int,  // How many lines ago an Entry may be.
-  pub readonly context: Size,
   pub readonly memory: familiar.Memory,
   collection: progress.Collection,
   pub readonly last_gain: Gain? = none,
-  transcript: Deque<Line> = Deque(),  // The latest compared lines, oldest first.
+  pub readonly transcript: Transcript,
   pub readonly log: ProofOnly<List<Observation>> = proof_only([]),
 }
   // No item is forgotten.
   claim every item: Item { @collection.items.has(item) == has_gained(@log, item) }
   claim is_last_gain(@last_gain, @log)
   claim @memory.history == states_of(@log)
-  claim @reach >= 0 and @transcript.size == min(compared(@log).size, @reach + @context)
-  claim every at in 0..@transcript.size {
-    @transcript[at]
-      == @log[compared(@log)[compared(@log).size - @transcript.size + at].position].line
-  }
+  claim @transcript.log == @log
 
 pub fn Journal.new(memory: Size, reach: Int, context: Size) -> Journal {
-  require reach >= 0
+  require reach >= 1
 
   Journal {
-    reach,
-    context,
     memory: familiar.Memory.new(memory),
     collection: progress.Collection.new(),
+    transcript: Transcript.new(reach, context),
   }
 }
 
 pub fn Journal.record(edit self, seen: Observation) -> Novelty {
   claim result == novelty_of(old @log, seen, @memory.span)
   claim @log == old @log + [seen]
-  claim @reach == old @reach and @context == old @context and @memory.span == old @memory.span
+  claim @transcript.reach == old @transcript.reach
+    and @transcript.context == old @transcript.context
+  claim @memory.span == old @memory.span
 
   @log = proof_only(@log + [seen])
+  @transcript.add(seen)
+
   var novelty = Novelty.skipped
   if seen.state() is some(state) {
-    @transcript.push_back(seen.line)
-    if @transcript.size > @reach + @context { @transcript.pop_front() }
     novelty = if @memory.visit(state) { :familiar } else { :unfamiliar }
   }
 
@@ -136,16 +111,4 @@ pub fn Journal.record(edit self, seen: Observation) -> Novelty {
   }
 
   novelty
-}
-
-pub fn Journal.entry_of_last(self, line_count: Size) -> Entry {
-  proved require 1 <= line_count <= min(@reach, compared(@log).size)
-  claim is_way_in(result, @log, compared(@log).size - line_count, @context)
-
-  first = @transcript.size - line_count
-  lead_in_size = min(first, @context)
-  Entry {
-    line_number: @transcript[first].number,
-    lead_in: List.filled_by(lead_in_size, at => copy @transcript[first - lead_in_size + at]),
-  }
 }

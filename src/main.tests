@@ -322,7 +322,23 @@ test "ignored lines don't hide a loop" {
     expect replayed("", [output]).exit_code == 0
     result = replayed("--ignore stats:", [output])
     expect result.exit_code == 124
-    expect result.stderr.contains("exact loop of 2 lines, repeated 3 times (lines 1 to 9)")
+    expect result.stderr.contains("""
+      exact loop of 2 lines, repeated 3 times (lines 1 to 9)
+      Skipped in that span: 2 lines.
+      It never declared any progress.
+      """)
+  })
+}
+
+test "each redraw in the span counts as skipped, and no blank line or line outside it does" {
+  (inside, remark) = each(
+    (" ", ""),
+    ("wait", "Skipped in that span: 1 line.\n"),
+    ("wait |\rwait /\r\rwait -\r", "Skipped in that span: 3 lines.\n"),
+  )
+  with_bot(Script {}, () => {
+    result = replayed("--ignore wait", ["wait", "Hall", inside, "Hall", "Hall", "wait"])
+    expect result.stderr.contains("(lines 2 to 5)\n{remark}It never")
   })
 }
 

@@ -1,6 +1,7 @@
 // Words a verdict for the person who reads it in the morning.
 import printf
-import ./journal { Entry, Gain }
+import ./journal { Gain }
+import ./transcript { Entry }
 import ./verdicts { Verdict }
 
 const most_states_shown = 10
@@ -22,7 +23,16 @@ pub fn describe(verdict: Verdict) -> Text {
     )
   }
 
-  "circles: {headline} ({span})\n{last_progress(verdict.last_gain)}\n{way_in(verdict.entry)}\n{details}"
+  remarks = skipped(verdict.skipped_count) + last_progress(verdict.last_gain)
+  "circles: {headline} ({span})\n{remarks}\n{way_in(verdict.entry)}\n{details}"
+}
+
+fn skipped(count: Int) -> Text {
+  if count == 0 {
+    ""
+  } else {
+    "Skipped in that span: {count.with_noun("line", "lines")}.\n"
+  }
 }
 
 fn last_progress(last_gain: Gain?) -> Text {

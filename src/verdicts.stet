@@ -4,8 +4,9 @@
 part verdicts_laws, verdicts_liveness
 
 import ./cycles
-import ./journal { Entry, Gain, Observation, compared }
+import ./journal { Gain, Observation, compared }
 import ./progress { Item }
+import ./transcript { Entry }
 
 pub type Repeats = Int where 2 <= it <= 1 << 56
 pub type Count = Int where 1 <= it <= 1 << 56  // As a Size, its help would give two minimums.
@@ -24,8 +25,15 @@ pub data Wandering { line_count: Size, visits: Map<Text, Int> }
 
 pub type Finding = exact(cycles.Loop) | wandering(Wandering)
 
-// `line_number` is that of the line that the verdict came with.
-pub data Verdict { finding: Finding, entry: Entry, line_number: Int, last_gain: Gain? }
+// `line_number` is that of the line that the verdict came with, and `skipped_count` is how many
+// lines were skipped between the entry and that one.
+pub data Verdict {
+  finding: Finding,
+  entry: Entry,
+  line_number: Int,
+  skipped_count: Int,
+  last_gain: Gain?,
+}
 
 // Whether the log's last line calls for a verdict.
 pub spec fn is_due(log: [Observation], rules: Rules) -> Bool {
@@ -50,9 +58,11 @@ pub spec fn is_true(verdict: Verdict, log: [Observation], rules: Rules) -> Bool 
     :wandering(found) => (is_true_wandering(found, log, rules), found.line_count)
   }
 
+  first = compared(log).size - line_count
   is_found
     and ends_compared(log)
-    and journal.is_way_in(verdict.entry, log, compared(log).size - line_count, rules.context)
+    and transcript.is_way_in(verdict.entry, log, first, rules.context)
+    and verdict.skipped_count == log[compared(log)[first].position..].size - line_count
     and verdict.line_number == log[log.size - 1].line.number
     and journal.is_last_gain(verdict.last_gain, log)
 }

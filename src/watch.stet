@@ -1,7 +1,8 @@
 // Decides when a bot has gone in circles for too long. A verdict only ever comes with a compared
 // line, so neither silence nor a skipped line can cause one.
 import ./cycles
-import ./journal { Entry, Journal, Observation, compared }
+import ./journal { Journal, Observation, compared }
+import ./transcript { Entry }
 import ./verdicts { Finding, Rules, Verdict, Wandering, familiar_run, since_progress }
 
 pub type Watch { pub readonly rules: Rules, past: Journal, stretch: Stretch }
@@ -15,8 +16,8 @@ pub type Watch { pub readonly rules: Rules, past: Journal, stretch: Stretch }
 
 spec fn is_kept_by(past: Journal, rules: Rules) -> Bool {
   past.memory.span == rules.memory
-    and past.reach == 2 * rules.longest_loop
-    and past.context == rules.context
+    and past.transcript.reach == 2 * rules.longest_loop
+    and past.transcript.context == rules.context
 }
 
 // All that counts against the allowance. New progress replaces it with an empty one.
@@ -61,7 +62,7 @@ spec fn Suspect.began_at(
   allowance: Int,
   context: Int,
 ) -> Bool {
-  journal.is_way_in(@entry, log, first, context)
+  transcript.is_way_in(@entry, log, first, context)
     and @overdue_since == verdicts.used_up_at(log, first, allowance)
 }
 
@@ -121,7 +122,14 @@ pub fn Watch.observe(edit self, seen: Observation) -> Verdict? {
   loops = @stretch.tracker.completed_loops()
   follow_loops(edit @stretch.suspects, loops, seen.time, @past, @rules)
   (finding, entry) = try (@outlasting_loop(loops, seen.time) else @outlasting_streak(seen.time))
-  Verdict { finding, entry, line_number: seen.line.number, last_gain: @past.last_gain }
+  skipped_count = @past.transcript.skipped_count - entry.skipped_before
+  Verdict {
+    finding,
+    entry,
+    line_number: seen.line.number,
+    skipped_count,
+    last_gain: @past.last_gain,
+  }
 }
 
 // Whether the log's last line was compared, arrived at `now`, and had no new progress.
@@ -190,7 +198,7 @@ fn follow_loop(
   proof cycles.loop_goes_on(since_progress(earlier), states[states.size - 1], period)
   prove found.laps >= 2
   if found.laps == 2 {
-    suspects[period] = Suspect { entry: past.entry_of_last(2 * period) }
+    suspects[period] = Suspect { entry: past.transcript.entry_of_last(2 * period) }
   }
 
   if found.laps == rules.repeats {
@@ -229,7 +237,7 @@ fn Watch.outlasting_loop(self, loops: [cycles.Loop], now: MonotonicTime) -> (Fin
   claim if result is some((finding, entry)) {
     finding is :exact(found)
       and verdicts.is_true_loop(found, @log(), @rules)
-      and journal.is_way_in(
+      and transcript.is_way_in(
         entry,
         @log(),
         compared(@log()).size - found.laps * found.cycle.size,
@@ -277,7 +285,8 @@ fn extend_streak(
     == familiar_run(earlier, rules.memory) + [state]
   claim is_streak_of(latest, past.log, rules)
 
-  var streak = latest.take() else Streak { suspect: Suspect { entry: past.entry_of_last(1) } }
+  var streak = latest.take()
+    else Streak { suspect: Suspect { entry: past.transcript.entry_of_last(1) } }
   streak.wandering.line_count += 1
   streak.wandering.visits.increment(state)
   if streak.wandering.line_count == rules.wander { streak.suspect.overdue_since = now }
