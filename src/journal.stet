@@ -11,13 +11,15 @@ pub data Observation { line: Line, role: Role, items: List<Item>, time: Monotoni
 
 // How a line is judged. One that's *compared* has a state, and any other is *skipped*.
 pub type Role =
-  | whole(Text)  // compared by its text without stamps
+  | values(Text)  // compared by the values that --state found
+  | whole(Text)   // has no value, and is compared by its text without stamps
+  | in_gap        // has no value, and is skipped
   | ignored
 
 pub fn Observation.state(self) -> Str? {
   match @role {
-    :whole(state) => state
-    :ignored => none
+    :values(state) | :whole(state) => state
+    :in_gap | :ignored => none
   }
 }
 
@@ -40,6 +42,25 @@ pub spec fn compared(log: [Observation]) -> [Compared] {
 }
 
 pub spec fn states_of(log: [Observation]) -> [Text] { compared(log).map(line => line.state) }
+
+// How many lines in a row have had no value, leaving out the ignored ones.
+pub spec fn gap_size(log: [Observation]) -> Int {
+  claim result >= 0
+
+  seen = log.last() else return 0
+  match seen.role {
+    :values(_) => 0
+    :whole(_) | :in_gap => gap_size(log[..log.size - 1]) + 1
+    :ignored => gap_size(log[..log.size - 1])
+  }
+}
+
+// Whether just the first `limit` lines of each gap were skipped, and the rest compared whole.
+pub spec fn limits_gaps(log: [Observation], limit: Int) -> Bool {
+  every at, seen in log {
+    if gap_size(log[..at]) < limit { seen.role is not :whole(_) } else { seen.role is not :in_gap }
+  }
+}
 
 pub spec fn has_gained(log: [Observation], item: Item) -> Bool {
   any seen in log { seen.items.has(item) }

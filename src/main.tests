@@ -360,6 +360,75 @@ test "patience runs on through ignored lines, but no verdict comes with one" {
   })
 }
 
+test "a line is compared by its values alone" {
+  lines = List.filled_by(4, at => "[{at + 1}/90] HP {max(4 - at, 3)} in the Hall.")
+  with_bot(Script {}, () => {
+    result = replayed(`--state 'in the {room}.' --state 'HP {hp} '`, lines)
+    expect result.exit_code == 124
+    expect result.stderr.contains(
+      "2  (the repetition begins)\n\nThe loop:\n          room=Hall, hp=3\n"
+    )
+  })
+}
+
+test "a state keeps a place that reads as a counter" {
+  lines = List.filled_by(6, at => "move {at + 1}, 4")
+  with_bot(Script {}, () => {
+    expect replayed("", lines).exit_code == 124
+    expect replayed(`--state 'move {place}'`, lines).exit_code == 0
+  })
+}
+
+test "a new item on a skipped line resets the allowance, and a regained one doesn't" {
+  output = "room=Hall\nroom=Hall\nPROGRESS: rope\nroom=Hall\nroom=Hall\nlog: PROGRESS: lamp\n"
+    + "room=Hall\nlog: PROGRESS: rope\nroom=Hall\nPROGRESS: lamp\nroom=Hall"
+  with_bot(Script {}, () => {
+    result = replayed(`--state room={room} --ignore log:`, [output])
+    expect result.exit_code == 124
+    expect result.stderr.contains("""
+      repeated 3 times (lines 7 to 11)
+      Skipped in that span: 2 lines.
+      Its last new progress was item "lamp", at line 6.
+      """)
+  })
+}
+
+test "past the gap, lines are compared whole until one has a value" {
+  output = "No way.\n".repeat(4)
+    + "room=Hall\nNo way.\nstats: 1 nodes\nNo way.\nNo way.\nstats: 2 nodes\nNo way.\nNo way."
+  with_bot(Script {}, () => {
+    result = replayed(`--state room={room} --state-gap 2 --ignore stats:`, [output])
+    expect result.exit_code == 124
+    expect result.stderr.contains("""
+      exact loop of 1 line, repeated 3 times (lines 9 to 12)
+      Skipped in that span: 1 line.
+      """)
+  })
+}
+
+test "a mistyped pattern only puts off the verdict by the gap, which progress doesn't restart" {
+  (option, span) =
+    each(("", "201 to 203"), ("--state-gap 5", "6 to 8"), ("--state-gap 0", "3 to 5"))
+  with_bot(Script {}, () => {
+    result =
+      replayed("--state rom=\{room} {option}", words("Gate PROGRESS:lamp" + " Hall".repeat(201)))
+    expect result.exit_code == 124 and result.stderr.contains("(lines {span})\nIts last")
+  })
+}
+
+test "wandering and the memory count compared lines only" {
+  lines = words("room=A room=B Wind. Rain. Fog. room=A Snow. room=A room=B Hail. Sun. room=A")
+  with_bot(Script {}, () => {
+    result = replayed(`--state room={room} --wander 4 --memory 3`, lines)
+    expect result.exit_code == 123
+    expect result.stderr.contains("""
+      wandering among 2 familiar states (lines 6 to 12)
+      Skipped in that span: 3 lines.
+      """)
+    expect result.stderr.contains("3x  room=A\n      1x  room=B\n")
+  })
+}
+
 test "a wrong command line starts nothing" {
   arguments = each(
     "",
@@ -370,6 +439,10 @@ test "a wrong command line starts nothing" {
     "--strip colors bot",
     "--progress lamp bot",
     "--counter '#' bot",
+    "--state room bot",
+    `--state {room} bot`,
+    "--state-gap 200 bot",
+    `--state room={room} --state-gap=-1 bot`,
     "--ignore '' bot",
     "--ignore stats --ignore '  ' bot",
     "--patience=-1s bot",
@@ -401,8 +474,9 @@ test "the bot is stopped when it confirms the save, and no sooner" {
 }
 
 test "a skipped line can confirm the save" {
+  skipping = each("--ignore log:", `--state H{room}`)
   with_bot(asked_to_save([:stdout("log: Saved\n"), :sleep(24h)]), () => {
-    result = run_command("{at_once} --saved Saved --ignore log: bot")
+    result = run_command("{at_once} --saved Saved {skipping} bot")
     expect result.stderr.ends_with("and confirmed that it had. It was stopped.\n")
   })
 }

@@ -5,14 +5,22 @@ import ./reading { Reader }
 import ./verdicts { Rules, Verdict }
 import ./watch { Watch }
 
-pub type Monitor { splitter: lines.Splitter, reader: Reader, watch: Watch }
+pub type Monitor { splitter: lines.Splitter, reader: Reader, gap_size: Int = 0, watch: Watch }
   // The log has the output's lines, with their real numbers, and omits none.
   claim @watch.log().map(seen => seen.line.as_spec()).is_prefix_of(lines_in(@splitter.output))
-  claim every seen in @watch.log() { seen == @reader.read(seen.line, seen.time) }
+  claim every at, seen in @watch.log() {
+    seen == @reader.read(seen.line, seen.time, gap_has_room(@watch.log()[..at], @watch.rules))
+  }
+  claim @gap_size == journal.gap_size(@watch.log())
+  claim journal.limits_gaps(@watch.log(), @watch.rules.state_gap)
   // It hasn't gone past a line that called for a verdict.
   claim every size in 0..@watch.log().size {
     not verdicts.is_due(@watch.log()[..size], @watch.rules)
   }
+
+spec fn gap_has_room(log: [Observation], rules: Rules) -> Bool {
+  journal.gap_size(log) < rules.state_gap
+}
 
 pub spec fn Monitor.rules(self) -> Rules { @watch.rules }
 
@@ -74,12 +82,24 @@ pub fn Monitor.feed(edit self, chunk: [u8], now: MonotonicTime) -> Verdict? {
     invariant earlier.is_prefix_of(@watch.log())
     invariant every seen in @watch.log()[earlier.size..] { seen.time == now }
     invariant @watch.log().map(seen => seen.line.as_spec()).is_prefix_of(lines_in(@splitter.output))
-    invariant every seen in @watch.log() { seen == @reader.read(seen.line, seen.time) }
+    invariant every index, seen in @watch.log() {
+      seen == @reader.read(seen.line, seen.time, gap_has_room(@watch.log()[..index], @watch.rules))
+    }
+
+    invariant @gap_size == journal.gap_size(@watch.log())
+    invariant journal.limits_gaps(@watch.log(), @watch.rules.state_gap)
     invariant every size in 0..=@watch.log().size {
       not verdicts.is_due(@watch.log()[..size], @watch.rules)
     }
 
-    if @watch.observe(@reader.read(line, now)) is some(verdict) { return verdict }
+    seen = @reader.read(line, now, gap_has_room: @gap_size < @watch.rules.state_gap)
+    match seen.role {
+      :values(_) => @gap_size = 0
+      :whole(_) | :in_gap => @gap_size += 1
+      :ignored => {}
+    }
+
+    if @watch.observe(seen) is some(verdict) { return verdict }
   }
 
   none

@@ -8,10 +8,14 @@ import ./saving
 import ./stamps
 import ./verdicts { Count }
 
+const usual_gap = 200
+
 // Runs COMMAND, and stops it if its output shows that it's going in circles.
 pub data Options {
   progress: List<progress.Pattern>,  // how a line declares progress (default 'PROGRESS: {item}')
   ignore: List<Phrase>,              // skip every line that contains this text
+  state: List<progress.Pattern>,     // where a line's state is, as in 'room={room} '
+  state_gap: Gap?,                   // lines in a row with no state to skip (200 by default)
   strip: stamps.Level = :counters,   // what to ignore when lines are compared
   counter: List<stamps.Label>,       // a word that comes before a counter, as "turn" does
   repeats: verdicts.Repeats = 20,    // laps allowed to an exact loop
@@ -27,11 +31,14 @@ pub data Options {
   grace: Wait = 5s,                  // time between SIGTERM and SIGKILL
   command: cli.Setting,
   arguments: cli.Rest,
-} where save_line.is_empty() or save_signal is none, "give --save-line or --save-signal, not both"
+}
+  where save_line.is_empty() or save_signal is none, "give --save-line or --save-signal, not both",
+    state_gap is none or not state.is_empty(), "--state-gap needs --state"
 
 pub Options is cli.Cli {
   progress as "--progress PATTERN"
   ignore as "--ignore TEXT"
+  state as "--state PATTERN"
   strip as "--strip"
   counter as "--counter WORD"
   patience as "--patience TIME"
@@ -44,6 +51,7 @@ pub Options is cli.Cli {
   arguments as "ARGUMENT"
 }
 
+pub type Gap = Int where it >= 0
 pub type Wait = Duration where it >= 0s, "can't be negative"
 pub type Timeout = Duration where it > 0s, "has to be more than 0s"
 pub type Phrase = Text where not it.is_blank(), "can't be blank"
@@ -73,6 +81,7 @@ pub spec fn Options.asks_for(self, rules: verdicts.Rules) -> Bool {
     and rules.memory == @memory
     and rules.patience == @patience
     and rules.context == @context
+    and rules.state_gap == if @state.is_empty() { 0 } else { @state_gap else usual_gap }
 }
 
 pub fn Options.monitor(self) -> Monitor {
@@ -83,7 +92,9 @@ pub fn Options.monitor(self) -> Monitor {
     memory: @memory,
     patience: @patience,
     context: @context,
+    // Without --state no line has a value, and all are compared whole.
+    state_gap: if @state.is_empty() { 0 } else { @state_gap else usual_gap },
   }
 
-  Monitor.new(rules, Reader.new(@strip, @counter, @progress, @ignore))
+  Monitor.new(rules, Reader.new(@strip, @counter, @progress, @state, @ignore))
 }

@@ -7,36 +7,50 @@ import ./stamps { Stripper }
 pub type Reader {
   line_stripper: Stripper,
   item_stripper: Stripper,
-  patterns: List<Pattern>,
+  progress_patterns: List<Pattern>,
+  state_patterns: List<Pattern>,
   ignored: List<Text>,
 }
 
 pub fn Reader.new(
   level: stamps.Level,
   counter_labels: [stamps.Label],
-  patterns: [Pattern],
+  progress_patterns: [Pattern],
+  state_patterns: [Pattern],
   ignored: [Text],
 ) -> Reader {
   Reader {
     line_stripper: Stripper.new(level, counter_labels),
-    // An item is often a number, such as a score, so it never loses all of its numbers.
+    // An item or a value is often a number, such as a score, so it never loses all of its numbers.
     item_stripper: Stripper.new(if level is :numbers { :counters } else { level }, counter_labels),
-    patterns: if patterns.is_empty() { [Pattern.usual()] } else { copy patterns },
+    progress_patterns: if progress_patterns.is_empty() {
+      [Pattern.usual()]
+    } else {
+      copy progress_patterns
+    },
+    state_patterns,
     ignored,
   }
 }
 
-pub fn Reader.read(self, take line: Line, time: MonotonicTime) -> Observation {
+// A line with no value is skipped if `gap_has_room`.
+pub fn Reader.read(self, take line: Line, time: MonotonicTime, gap_has_room: Bool) -> Observation {
   claim result.line == line and result.time == time
+  claim if gap_has_room { result.role is not :whole(_) } else { result.role is not :in_gap }
 
-  role = @role_of(line.text)
-  items = @patterns.flat_map(pattern => pattern.items_in(line.text, @item_stripper))
+  role = @role_of(line.text, gap_has_room)
+  items = @progress_patterns.flat_map(pattern => pattern.items_in(line.text, @item_stripper))
   Observation { line, role, items, time }
 }
 
-fn Reader.role_of(self, line: Str) -> Role {
+fn Reader.role_of(self, line: Str, gap_has_room: Bool) -> Role {
   if @ignored.any(text => mentions(line, text)) { return :ignored }
-  :whole(@line_stripper.strip_line(line))
+  values = @state_patterns.flat_map(pattern => pattern.items_in(line, @item_stripper))
+  if not values.is_empty() {
+    return :values(values.map(value => "{value.kind}={value.name}").join(", "))
+  }
+
+  if gap_has_room { :in_gap } else { :whole(@line_stripper.strip_line(line)) }
 }
 
 // A line has lost any white space at its end, which `text` may ask for.

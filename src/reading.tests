@@ -1,5 +1,5 @@
 fn is_ignored(text: Text, line: Str) -> Bool {
-  Reader.new(:counters, [], [], ["unused", text]).role_of(line) is :ignored
+  Reader.new(:counters, [], [], [], ["unused", text]).role_of(line, gap_has_room: false) is :ignored
 }
 
 test "an ignored text is plain, in the same case, and found before any stripping" {
@@ -14,3 +14,23 @@ test "spaces at the end of an ignored text also match the end of a line" {
 }
 
 expect not is_ignored(" dbg", "dbg")
+
+fn role(patterns: [Text], line: Str, level: stamps.Level = :counters) -> Role {
+  parsed = patterns.map(pattern => Pattern.read(pattern) else panic("the pattern is valid"))
+  Reader.new(level, [], [], parsed, ["DEBUG"]).role_of(line, gap_has_room: true)
+}
+
+test "a state is in the order of the patterns, and then from left to right" {
+  expect role([`in {room}.`, `HP {hp} `], "HP 3 in Hall. Then in Attic. HP 2")
+    == :values("room=Hall, room=Attic, hp=3, hp=2")
+}
+
+test "a value is cleaned as an item's name is" {
+  level = each(stamps.Level.counters, :numbers)
+  expect role([`at {place}`], "at  Room 12 (turn 9)", level) == :values("place=Room 12 (turn <n>)")
+  expect role([`at {place}`], "at step 5", level) == :values("place=step 5")
+  expect role([`at {place}`], "at Hall (turn 9)", :times) == :values("place=Hall (turn 9)")
+}
+
+expect role([`room={room} `], each("Hall", "room=", "room= Hall")) == :in_gap
+expect role([`room={room} `], "DEBUG room=Hall") == :ignored

@@ -18,6 +18,7 @@ pub data Rules {
   memory: Size,                 // How many lines back a familiar one may have been seen.
   patience: Duration,           // How long the bot has to get out, once it has used up either.
   context: Size,                // How many lines to keep of the way in.
+  state_gap: Int,               // How many lines in a row may be skipped for having no value.
 }
 
 // A run of `line_count` familiar lines, and how often it was in each state.

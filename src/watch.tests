@@ -9,6 +9,7 @@ const strict = Rules {
   memory: 20,
   patience: 0s,
   context: 2,
+  state_gap: 0,
 }
 
 // Each letter is a line, which arrives a second after the one before. A capital declares an item.
@@ -154,6 +155,7 @@ test "random walks get the plain version's verdict" {
       memory: 1 + rng.below(20),
       patience: 1s * rng.below(6),
       context: 2,
+      state_gap: 0,
     }
 
     verdict = judge(letters, rules)
