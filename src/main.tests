@@ -429,6 +429,49 @@ test "wandering and the memory count compared lines only" {
   })
 }
 
+test "the way in has lines with no value, and no ignored ones" {
+  output = """
+    room=Gallery reward=0.50
+    The bridge collapses behind you.
+    DEBUG room=Vault planned
+    room=Hall reward=-0.01
+    room=Attic reward=-0.02
+    A bird sings.
+    room=Hall reward=-0.03
+    room=Attic
+    room=Hall reward=-0.05
+    room=Attic reward=-0.06
+    """
+  with_bot(Script {}, () => {
+    result = replayed(`--state 'room={room} ' --ignore DEBUG --context 2`, [output])
+    expect result.exit_code == 124
+    expect result.stderr.contains("""
+      (lines 4 to 10)
+      Skipped in that span: 1 line.
+      It never declared any progress.
+
+      How it got there:
+             1  room=Gallery reward=0.50
+             2  The bridge collapses behind you.
+             4  (the repetition begins)
+
+      The loop:
+                room=Hall
+                room=Attic
+      """)
+  })
+}
+
+test "the way in outlasts any number of skipped lines" {
+  lap = "room=Hall\n" + "Wind.\nDEBUG\n".repeat(150)
+  with_bot(Script {}, () => {
+    options = `--state room={room} --ignore DEBUG --context 2 --longest-loop 1`
+    result = replayed(options, ["Gate\nBridge\nCrash!", "DEBUG\n".repeat(99), lap.repeat(3)])
+    expect result.stderr.contains("Skipped in that span: 600 lines.\n")
+    expect result.stderr.contains("there:\n       2  Bridge\n       3  Crash!\n     104  (the")
+  })
+}
+
 test "a wrong command line starts nothing" {
   arguments = each(
     "",

@@ -28,11 +28,14 @@ pub spec fn last_lines(all: [Line], count: Int) -> [Line] {
 // it.
 type Mark { index: Int, skipped_before: Int }
 
+// Only the last `context` lines of a gap can be in a way in, so no more are kept, however long it
+// is.
 pub type Transcript {
   pub readonly reach: Int,  // How many compared lines ago an Entry may be.
   pub readonly context: Size,
   kept: Deque<Line> = Deque(),   // Oldest first.
   dropped_count: Int = 0,        // How many have left the front of `kept`.
+  gap: Deque<Line> = Deque(),    // Lines with no value since the last compared one.
   marks: Deque<Mark> = Deque(),  // One for each compared line within reach.
   pub readonly skipped_count: Int = 0,
   pub readonly log: ProofOnly<List<Observation>> = proof_only([]),
@@ -52,9 +55,12 @@ pub fn Transcript.add(edit self, seen: Observation) {
   @log = proof_only(@log + [seen])
   if seen.state() is none {
     @skipped_count += 1
+    if seen.role is :in_gap { @gap.push_back(seen.line) }
+    if @gap.size > @context { @gap.pop_front() }
     return
   }
 
+  while @gap.pop_front() is some(line) { @kept.push_back(line) }
   @marks.push_back(Mark { index: @dropped_count + @kept.size, skipped_before: @skipped_count })
   @kept.push_back(seen.line)
   if @marks.size > @reach { @marks.pop_front() }
