@@ -1,6 +1,7 @@
 import random
-import ./lines { Line }
-import ./progress { Item }
+import ./monitor { Monitor }
+import ./progress { Pattern }
+import ./reading { Reader }
 
 const strict = Rules {
   repeats: 3,
@@ -9,21 +10,33 @@ const strict = Rules {
   memory: 20,
   patience: 0s,
   context: 2,
-  state_gap: 0,
+  state_gap: 3,
 }
 
-// Each letter is a line, which arrives a second after the one before. A capital declares an item.
-// Returns the first verdict.
+// The line that a letter stands for, which ends with that letter. A capital declares an item.
+fn line_for(letter: Char) -> Text {
+  match letter {
+    ' ' => ""
+    'i' => "log room=i"
+    'I' => "log PROGRESS: I"
+    'm' | 'n' => "no value {letter}"
+    'N' => "PROGRESS: N"
+    'A'..='Z' => "room={letter} PROGRESS: {letter}"
+    else => "room={letter}"
+  }
+}
+
+fn letters_of(texts: [Text]) -> Text { texts.map(text => copy text.last_bytes(1)).join("") }
+
+// Each letter is a line, which arrives a second after the one before. Returns the first verdict.
 fn judge(letters: Str, rules: Rules = strict) -> Text {
-  var watch = Watch.new(rules)
+  pattern = Pattern.read(`room={room} `) else panic("the pattern is valid")
+  var monitor = Monitor.new(rules, Reader.new(:counters, [], [], [pattern], ["log"]))
   start = Clock.monotonic()
   for at, byte in letters.bytes {
-    text = "{Char(byte)}"
-    var items = List<Item>()
-    if byte is 'A'..='Z' { items.push(Item { kind: "item", name: text }) }
-    line = Line { number: at + 1, text }
-    seen = Observation { line, role: :whole(text), items, time: start + 1s * at }
-    if watch.observe(seen) is some(verdict) { return summary(verdict) }
+    if monitor.feed("{line_for(Char(byte))}\n", start + 1s * at) is some(verdict) {
+      return summary(verdict)
+    }
   }
 
   "no verdict"
@@ -31,12 +44,16 @@ fn judge(letters: Str, rules: Rules = strict) -> Text {
 
 fn summary(verdict: Verdict) -> Text {
   finding = match verdict.finding {
-    :exact(found) => "{found.cycle.join("")} x{found.laps}"
-    :wandering(found) => "{found.line_count} among {found.visits.keys().sorted().join("")}"
+    :exact(found) => "{letters_of(found.cycle)} x{found.laps}"
+    :wandering(found) => {
+      states = found.visits.keys().sorted_by(state => state.last_bytes(1))
+      "{found.line_count} among {letters_of(states)}"
+    }
   }
 
-  lead_in = verdict.entry.lead_in.map(line => line.text).join("")
-  "{finding} at {verdict.entry.line_number}-{verdict.line_number} after '{lead_in}'"
+  lead_in = letters_of(verdict.entry.lead_in.map(line => line.text))
+  skipped = if verdict.skipped_count == 0 { "" } else { ", skipping {verdict.skipped_count}" }
+  "{finding} at {verdict.entry.line_number}-{verdict.line_number} after '{lead_in}'{skipped}"
 }
 
 test "a loop is reported at its last allowed lap, with the way in" {
@@ -101,16 +118,34 @@ test "output that nearly always ends with two laps, but never settles, is wander
   expect judge(fibonacci_word, Rules { ..strict, repeats: 9 }).starts_with("30 among ab")
 }
 
-// The rules as README.md gives them, worked out from the whole output at each line.
-fn plain_judge(letters: Str, rules: Rules) -> Text {
-  patience = rules.patience.seconds()
-  var reset = 0, familiar_from = 0
-  for end in 1..=letters.size {
-    letter = letters[end - 1]
-    earlier = letters[..end - 1]
-    if letter is 'A'..='Z' and not earlier.has(letter) { reset = end }
-    if reset == end or not earlier.last_bytes(rules.memory).has(letter) { familiar_from = end }
+test "skipped lines neither break nor extend a loop, and make nothing familiar" {
+  expect judge("mianaiian") == "a x3 at 3-8 after 'm', skipping 3"
+  expect judge("mnmnm", Rules { ..strict, wander: 1 }) == "no verdict"
+}
 
+// The rules as README.md gives them, worked out from the whole output at each line.
+fn plain_judge(output: Str, rules: Rules) -> Text {
+  // The compared lines, and where each is in the output.
+  var letters = "", places = List<Int>()
+  var reset = 0, familiar_from = 0
+  for now, letter in output.bytes {
+    is_compared = plain_is_compared(output[..now], letter, rules.state_gap)
+    if is_compared {
+      letters.push_char(Char(letter))
+      places.push(now)
+    }
+
+    end = letters.size
+    if letter is 'A'..='Z' and not output[..now].has(letter) {
+      reset = end
+      familiar_from = end
+    }
+
+    if not is_compared { continue }
+    if not letters[..end - 1].last_bytes(rules.memory).has(letter) { familiar_from = end }
+
+    // How many of the compared lines are at least as old as the patience.
+    aged = places.count(place => now - place >= rules.patience.seconds())
     var has_three_laps = false
     for period in 1..=min(rules.longest_loop, end - reset) {
       cycle = letters[end - period..end]
@@ -118,15 +153,15 @@ fn plain_judge(letters: Str, rules: Rules) -> Text {
       while start > reset and letters[start - 1] == letters[start - 1 + period] { start -= 1 }
       if end - start >= 3 * period { has_three_laps = true }
       is_shortest = (cycle + cycle)[1..].find_bytes(cycle) == period - 1
-      is_late = end - start >= rules.repeats * period + patience
+      is_late = aged - start >= rules.repeats * period
       if is_shortest and is_late and (end - start) % period == 0 {
-        return "{cycle} x{(end - start) / period} {plain_span(letters, start, end)}"
+        return "{cycle} x{(end - start) / period} {plain_span(output, places[start..])}"
       }
     }
 
-    if end - familiar_from >= rules.wander + patience and not has_three_laps {
+    if aged - familiar_from >= rules.wander and not has_three_laps {
       states = Set.of(letters[familiar_from..end].char_list()).map(each => "{each}").sorted()
-      span = plain_span(letters, familiar_from, end)
+      span = plain_span(output, places[familiar_from..])
       return "{end - familiar_from} among {states.join("")} {span}"
     }
   }
@@ -134,30 +169,50 @@ fn plain_judge(letters: Str, rules: Rules) -> Text {
   "no verdict"
 }
 
-fn plain_span(letters: Str, start: Int, end: Int) -> Text {
-  "at {start + 1}-{end} after '{letters[..start].last_bytes(2)}'"
+fn plain_is_compared(earlier: Str, letter: u8, state_gap: Int) -> Bool {
+  if letter is ' ' | 'i' | 'I' { return false }
+  if letter is not 'm' | 'n' | 'N' { return true }
+  last_value = earlier.bytes.find_last_where(byte => not " iImnN".has(byte)) else -1
+  earlier.bytes[last_value + 1..].count(byte => byte is 'm' | 'n' | 'N') >= state_gap
+}
+
+fn plain_span(output: Str, places: [Int]) -> Text {
+  (start, end) = (places[0], places[places.size - 1] + 1)
+  lead_in = output[..start].replace(" ", "").replace("i", "").replace("I", "")
+  skipped_count = output[start..end].replace(" ", "").size - places.size
+  span = "at {start + 1}-{end} after '{lead_in.last_bytes(2)}'"
+  if skipped_count > 0 { "{span}, skipping {skipped_count}" } else { span }
+}
+
+fn random_walk(edit rng: random.Rng, alphabet: Str) -> Text {
+  var letters = ""
+  while letters.size < 60 {
+    var phrase = ""
+    for _ in 0..=rng.below(5) { phrase.push_char(Char(alphabet[rng.below(alphabet.size)])) }
+    letters += phrase.repeat(1 + rng.below(5))
+  }
+
+  letters
+}
+
+fn random_rules(edit rng: random.Rng) -> Rules {
+  Rules {
+    repeats: 2 + rng.below(4),
+    longest_loop: 1 + rng.below(6),
+    wander: 1 + rng.below(20),
+    memory: 1 + rng.below(20),
+    patience: 1s * rng.below(6),
+    context: 2,
+    state_gap: rng.below(6),
+  }
 }
 
 test "random walks get the plain version's verdict" {
+  alphabet = each("aaabbbccdKL", "aaabbbccdKL iiImmnN", "abmmmnnN i")
   var rng = random.new(1), exact = 0, wandering = 0
   for _ in 0..5000 {
-    var letters = ""
-    while letters.size < 60 {
-      var phrase = ""
-      for _ in 0..=rng.below(5) { phrase.push_char(Char("aaabbbccdKL"[rng.below(11)])) }
-      letters += phrase.repeat(1 + rng.below(5))
-    }
-
-    rules = Rules {
-      repeats: 2 + rng.below(4),
-      longest_loop: 1 + rng.below(6),
-      wander: 1 + rng.below(20),
-      memory: 1 + rng.below(20),
-      patience: 1s * rng.below(6),
-      context: 2,
-      state_gap: 0,
-    }
-
+    letters = random_walk(edit rng, alphabet)
+    rules = random_rules(edit rng)
     verdict = judge(letters, rules)
     expect verdict == plain_judge(letters, rules)
     if verdict.contains(" x") { exact += 1 }
@@ -165,4 +220,14 @@ test "random walks get the plain version's verdict" {
   }
 
   expect exact > 500 and wandering > 500
+}
+
+test "ignored lines with nothing new get the verdict that silence would" {
+  var rng = random.new(2)
+  for _ in 0..2000 {
+    noisy = random_walk(edit rng, "aabbcKmnNiiiI")
+    quiet = noisy.replace("i", " ").replace("I", " ")
+    rules = random_rules(edit rng)
+    expect judge("I{noisy}", rules).cut(',').0 == judge("I{quiet}", rules).cut(',').0
+  }
 }
