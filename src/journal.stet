@@ -1,6 +1,8 @@
 // Keeps what has to be known of the bot's past: its items, its latest states and its latest lines.
 //
 // The claims are about the *log*, which has every line of the run, and exists only in proofs.
+part journal_laws
+
 import ./familiar
 import ./lines { Line }
 import ./progress { Item }
@@ -33,7 +35,15 @@ pub spec data Compared { position: Int, state: Text, time: MonotonicTime }
 // The lines that weren't skipped. Laps, allowances and the memory count these alone.
 pub spec fn compared(log: [Observation]) -> [Compared] {
   claim every at, line in result { at <= line.position < log.size }
-  claim result.size <= log.size
+  claim every later in 0..result.size {
+    every earlier in 0..later { result[earlier].position < result[later].position }
+  }
+
+  claim every line in result {
+    log[line.position].state() == line.state and log[line.position].time == line.time
+  }
+
+  claim result.size == log.count(seen => seen.state() is not none)
 
   seen = log.last() else return []
   earlier = log[..log.size - 1]

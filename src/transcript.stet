@@ -24,12 +24,10 @@ pub spec fn last_lines(all: [Line], count: Int) -> [Line] {
   all[all.size - min(max(count, 0), all.size)..]
 }
 
-// Where a compared line is among all those that were ever kept, and how many were skipped before
-// it.
+// A compared line's place among all that were ever kept, and how many were skipped before it.
 type Mark { index: Int, skipped_before: Int }
 
-// Only the last `context` lines of a gap can be in a way in, so no more are kept, however long it
-// is.
+// Only the last `context` lines of a gap can be in a way in, so no more of it is kept.
 pub type Transcript {
   pub readonly reach: Int,  // How many compared lines ago an Entry may be.
   pub readonly context: Size,
@@ -41,7 +39,59 @@ pub type Transcript {
   pub readonly log: ProofOnly<List<Observation>> = proof_only([]),
 }
   claim @skipped_count == @log.size - compared(@log).size
-  claim @reach >= 1 and @marks.size == min(compared(@log).size, @reach)
+  claim @reach >= 1 and min(compared(@log).size, @reach) <= @marks.size <= compared(@log).size
+  claim every at in 0..@marks.size {
+    is_mark_of(
+      @marks[at],
+      @kept,
+      @dropped_count,
+      @log,
+      compared(@log).size - @marks.size + at,
+      @context,
+    )
+  }
+  // Each later mark has brought at most its own line and its way in.
+  claim every at in 0..@marks.size {
+    @dropped_count + @kept.size - 1 - @marks[at].index <= (@marks.size - 1 - at) * (@context + 1)
+  }
+  claim every later in 0..@marks.size {
+    every earlier in 0..later { @marks[earlier].index < @marks[later].index }
+  }
+  claim leads_on(@kept, @gap, unignored(@log), @context)
+
+// Whether `mark` is that of `compared(log)[first]`, which is kept along with its way in.
+spec fn is_mark_of(
+  mark: Mark,
+  kept: Deque<Line>,
+  dropped_count: Int,
+  log: [Observation],
+  first: Int,
+  context: Int,
+) -> Bool {
+  opaque
+
+  start = compared(log).get(first) else return false
+  at = mark.index - dropped_count
+  0 <= at < kept.size
+    and kept[at] == log[start.position].line
+    and ends_alike(kept, at, unignored(log[..start.position]), context)
+    and mark.skipped_before == start.position - first
+}
+
+// Whether `kept` and then `gap` end with the way in to whatever line follows `all`.
+spec fn leads_on(kept: Deque<Line>, gap: Deque<Line>, all: [Line], context: Int) -> Bool {
+  gap.size <= min(context, all.size)
+    and ends_alike(gap, gap.size, all, gap.size)
+    and ends_alike(kept, kept.size, all[..all.size - gap.size], context - gap.size)
+}
+
+// Whether the last `count` lines before `kept[end]` are the last `count` of `all`.
+spec fn ends_alike(kept: Deque<Line>, end: Int, all: [Line], count: Int) -> Bool {
+  size = min(all.size, count)
+  0 <= end <= kept.size
+    and min(end, count) == size
+    and every at in end - size..end { kept[at] == all[all.size - end + at] }
+}
 
 pub fn Transcript.new(reach: Int, context: Size) -> Transcript {
   require reach >= 1
@@ -52,22 +102,50 @@ pub fn Transcript.new(reach: Int, context: Size) -> Transcript {
 pub fn Transcript.add(edit self, seen: Observation) {
   claim @log == old @log + [seen] and @reach == old @reach and @context == old @context
 
+  // What's kept doesn't grow with the number of skipped lines.
+  claim @gap.size <= @context and @kept.size <= max(old @kept.size, @reach * (@context + 1))
+
   @log = proof_only(@log + [seen])
   if seen.state() is none {
     @skipped_count += 1
     if seen.role is :in_gap { @gap.push_back(seen.line) }
-    if @gap.size > @context { @gap.pop_front() }
+    if @gap.size > @context { drop_first(edit @gap, 1) }
     return
   }
 
-  while @gap.pop_front() is some(line) { @kept.push_back(line) }
+  move_all(edit @gap, edit @kept)
   @marks.push_back(Mark { index: @dropped_count + @kept.size, skipped_before: @skipped_count })
   @kept.push_back(seen.line)
-  if @marks.size > @reach { @marks.pop_front() }
-  while @marks[0].index - @dropped_count > @context {
-    @kept.pop_front()
-    @dropped_count += 1
+  @forget_old_lines()
+}
+
+// Drops the marks that are out of reach, and the lines that only their ways in needed.
+fn Transcript.forget_old_lines(edit self) {
+  proved require @marks.size > 0
+  claim @log == old @log and @reach == old @reach and @context == old @context
+  claim @marks.size <= @reach and @kept.size <= @marks.size * (@context + 1)
+
+  drop_first(edit @marks, max(@marks.size - @reach, 0))
+  spare_count = max(@marks[0].index - @dropped_count - @context, 0)
+  drop_first(edit @kept, spare_count)
+  @dropped_count += spare_count
+}
+
+fn move_all(edit from: Deque<Line>, edit to: Deque<Line>) {
+  claim from.is_empty() and to.size == (old to).size + (old from).size
+  claim every at in 0..to.size {
+    to[at] == if at < (old to).size { (old to)[at] } else { (old from)[at - (old to).size] }
   }
+
+  while from.pop_front() is some(line) { to.push_back(line) }
+}
+
+fn drop_first<T: Copy>(edit items: Deque<T>, count: Int) {
+  proved require 0 <= count <= items.size
+  claim items.size == (old items).size - count
+  claim every at in 0..items.size { identical(items[at], (old items)[at + count]) }
+
+  for _ in 0..count { items.pop_front() }
 }
 
 // Returns the way into the last `line_count` compared lines.

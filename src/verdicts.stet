@@ -4,7 +4,7 @@
 part verdicts_laws, verdicts_liveness
 
 import ./cycles
-import ./journal { Gain, Observation, compared }
+import ./journal { Gain, Observation, compared, through }
 import ./progress { Item }
 import ./transcript { Entry }
 

@@ -2,11 +2,14 @@
 // check that definition, which the code could otherwise share a mistake with.
 part of verdicts
 
-// After new progress at `log[at]`, there's no verdict until a whole allowance has been used again.
+// After new progress at `log[at]`, whether that line was compared or skipped, there's no verdict
+// until the compared lines that follow it have used a whole allowance again.
 pub proof fn progress_restarts_the_allowance(log: [Observation], at: Int, rules: Rules) {
   require 0 <= at < log.size, journal.is_progress(log[..at], log[at]), is_due(log, rules)
-  claim any used_up in at + min(rules.repeats, rules.wander)..log.size {
-    log[log.size - 1].time - log[used_up].time >= rules.patience
+
+  spec first = compared(log[..at + 1]).size
+  claim any used_up in first + min(rules.repeats, rules.wander) - 1..compared(log).size {
+    log[log.size - 1].time - compared(log)[used_up].time >= rules.patience
   }
 
   runs_begin_after_progress(log, at, rules.memory)
@@ -41,9 +44,31 @@ pub spec fn only_regains_more(padded: [Observation], log: [Observation]) -> Bool
   }
 }
 
+// Ignored lines with nothing new, however many and wherever they fall, might as well not have been
+// printed. Whatever line comes next has the same role either way, and the same need of a verdict.
+pub proof fn ignored_lines_are_silence(log: [Observation], next: Observation, rules: Rules) {
+  spec quiet = without_noise(log)
+  claim journal.gap_size(quiet) == journal.gap_size(log)
+  claim is_due(quiet + [next], rules) == is_due(log + [next], rules)
+  claim if next.role is :ignored | :in_gap { not is_due(log + [next], rules) }
+
+  noise_keeps_runs(log, rules.memory)
+  noise_keeps_runs(log + [next], rules.memory)
+}
+
+// The log without its ignored lines, apart from those that have new progress.
+pub spec fn without_noise(log: [Observation]) -> [Observation] {
+  seen = log.last() else return []
+  earlier = log[..log.size - 1]
+  is_noise = seen.role is :ignored and not journal.is_progress(earlier, seen)
+  if is_noise { without_noise(earlier) } else { without_noise(earlier) + [seen] }
+}
+
 proof fn runs_begin_after_progress(log: [Observation], at: Int, memory: Int) {
   require 0 <= at < log.size, journal.is_progress(log[..at], log[at])
-  claim since_progress(log).size < log.size - at and familiar_run(log, memory).size < log.size - at
+
+  spec later_count = compared(log).size - compared(log[..at + 1]).size
+  claim since_progress(log).size <= later_count and familiar_run(log, memory).size <= later_count
 
   if at < log.size - 1 { runs_begin_after_progress(log[..log.size - 1], at, memory) }
 }
@@ -54,7 +79,7 @@ proof fn regaining_keeps_runs(log: [Observation], padded: [Observation], memory:
     journal.has_gained(padded, item) == journal.has_gained(log, item)
   }
 
-  claim journal.states_of(padded) == journal.states_of(log)
+  claim compared(padded) == compared(log)
   claim since_progress(padded) == since_progress(log)
   claim familiar_run(padded, memory) == familiar_run(log, memory)
 
@@ -62,4 +87,19 @@ proof fn regaining_keeps_runs(log: [Observation], padded: [Observation], memory:
     last = log.size - 1
     regaining_keeps_runs(log[..last], padded[..last], memory)
   }
+}
+
+proof fn noise_keeps_runs(log: [Observation], memory: Int) {
+  spec quiet = without_noise(log)
+  claim every item: Item {
+    journal.has_gained(quiet, item) == journal.has_gained(log, item)
+  }
+
+  claim journal.gap_size(quiet) == journal.gap_size(log)
+  claim journal.states_of(quiet) == journal.states_of(log)
+  claim compared(quiet).map(line => line.time) == compared(log).map(line => line.time)
+  claim since_progress(quiet) == since_progress(log)
+  claim familiar_run(quiet, memory) == familiar_run(log, memory)
+
+  if log.size > 0 { noise_keeps_runs(log[..log.size - 1], memory) }
 }
