@@ -52,7 +52,6 @@ pub proof fn ignored_lines_are_silence(log: [Observation], next: Observation, ru
   claim is_due(quiet + [next], rules) == is_due(log + [next], rules)
   claim if next.role is :ignored | :in_gap { not is_due(log + [next], rules) }
 
-  noise_keeps_runs(log, rules.memory)
   noise_keeps_runs(log + [next], rules.memory)
 }
 
