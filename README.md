@@ -39,7 +39,8 @@ the command and `--wander 50` among the options to see the other kind.
 
 Once an allowance is used up, the bot has `--patience` (30s) to get out, and is stopped if it's
 still at it after that. A longer loop counts as wandering, so if you raise `--longest-loop`, keep
-`--wander` well over twice as large.
+`--wander` well over twice as large. All of these count only the lines that are
+[compared](#which-lines-matter), which by default is every one that isn't blank.
 
 Otherwise the exit code is the bot's own, or 2 for a wrong option, 125 if output was lost, 126 or
 127 if the bot can't be started, and 141 if the reader of the output went away.
@@ -72,20 +73,70 @@ was confirmed, the report ends with `A slow reader held it up.`
 If the bot exits by itself, any processes that it left get `--grace` to finish. Then they're killed,
 and a line on standard error says so.
 
+## Which lines matter
+A fresh `stats: 812 nodes` or a drifting `reward=-0.31` can hide a loop, and a spinner can look like
+one. So you can have lines **skipped**, and the rest **compared** by just their state:
+
+    tmp/main --ignore 'stats:' --state 'room={room},' --progress 'You take the {item}.' \
+      --saved 'Game saved' --patience 0s --context 3 demo/bot.py --noisy
+
+Without the first two options, that bot is never stopped. With them, the report is:
+
+    circles: exact loop of 2 lines, repeated 20 times (lines 10 to 114)
+    Skipped in that span: 65 lines.
+    Its last new progress was item "rope", at line 6.
+
+    How it got there:
+           6  [23:46:11] turn 5: You take the rope.
+           8  [23:46:11] turn 6: room=Gallery, reward=-0.06
+           9  [23:46:11] turn 7: The bridge collapses behind you.
+          10  (the repetition begins)
+
+    The loop:
+              room=Twisty Passage
+              room=Dead End
+
+    The bot was asked to save, and confirmed that it had. It was stopped.
+
+Both can be repeated, and look at the line without its colors, before any stripping.
+
+- `--ignore TEXT` skips every line that contains TEXT, as plain text in the same case. Spaces at its
+  end also match the end of a line. It wins over `--state`.
+- `--state PATTERN` is written like a `--progress` pattern, and its values are found and cleaned as
+  items' names are. A line with any value is compared by its values alone, in the order of the
+  options and then from left to right, as in `room=Hall, hp=3`. A state isn't progress. A line with
+  no value is skipped.
+- `--state-gap N` (200) limits that, in case the pattern is mistyped or the bot only says
+  `You can't go that way.` After N lines in a row with no value, even at the start, each further one
+  is compared whole, until a line has a value again. Blank and ignored lines neither add to that
+  count nor restart it, and progress doesn't restart it. It needs `--state`.
+
+A skipped line neither breaks nor extends a loop or wandering, and makes nothing familiar. Patience
+runs on through it, but no verdict comes with it. It's still passed on, has its line number, and can
+declare progress or confirm a save.
+
+The report's span runs from the repetition's first compared line to its last. Its count of skipped
+lines has each redraw after a carriage return, and no blank lines. The way in has lines with no
+value, but no ignored ones.
+
 ## Limits
 | If the bot prints | Then | To get around it |
 |-|-|-|
-| a place that reads as a stamp, such as `move 3, 4` | The 3 is stripped, so it may be stopped while it explores. | `--strip times`. No option keeps a place that reads as a time, such as a leading `(12.345, 4.000)`. |
-| a counter that's kept, such as `42 turns` | Each such line is unfamiliar, so it may never be stopped. | `--strip numbers`, or `--counter WORD` if a word comes before the number |
+| a place that reads as a stamp, such as `move 3, 4` | The 3 is stripped, so it may be stopped while it explores. | `--state 'move {place}'`, or `--strip times`. For a leading `(12.345, 4.000)`, which reads as a time, `--state '({place})'`. |
+| a counter that's kept, such as `42 turns` | Each such line is unfamiliar, so it may never be stopped. | `--state` for the part that matters, `--strip numbers`, or `--counter WORD` if a word comes before the number |
+| fresh lines between its moves, such as `stats: 812 nodes` | Each breaks the loop, so it may never be stopped. | `--ignore stats:`, or `--state` |
+| a spinner, such as `thinking /` | Each redraw is a line, so it may be stopped while it thinks. | `--ignore thinking`. A bot that then prints nothing else is never stopped, like a silent one. |
 | the item `picture frame 2` | The 2 is taken for a counter, so it isn't new after `picture frame 1`. | `--strip times`, or `--progress 'picture frame {frame}'` beside your other patterns |
-| the item `lamp [42]` | It's new for each number, so the bot may never be stopped. | `--progress 'PROGRESS: {item} ['`, with `--strip numbers` to make the lines equal too |
+| the item `lamp [42]` | It's new for each number, so the bot may never be stopped. | `--progress 'PROGRESS: {item} ['`, with `--strip numbers` to make the lines equal too, or `--ignore PROGRESS:` to skip them |
+| a line of over 16 KiB | Each piece of that size counts as a line, so `--ignore` skips only those that have its text. | `--state`, which skips the pieces with no value |
 | no line breaks, as when it draws by moving the cursor | It's judged in pieces of 16 KiB, so it may never be stopped, and progress that's cut in two is missed. | There's no option for this. |
 
 ## What's proved
 These hold for any output, however it's cut into chunks, from the bytes that are read from the bot
 to the verdict that it's stopped for, and by the numbers in the parsed options. They take each
-line's stripped text and its items as given, so a counter that isn't stripped can still hide a loop,
-and a room number that is can make one. They don't rule out a panic.
+line's stripped text, its values, its items and whether it's ignored as given, so a counter that isn't
+stripped can still hide a loop, and a room number that is can make one. They don't rule out a panic.
+Loops and wandering are among the compared lines, with any number of skipped ones between them.
 
 **Every verdict is true** (src/verdicts.stet).
 - A reported loop was just printed, back to back, as many times as the verdict says, which is at
@@ -94,8 +145,9 @@ and a room number that is can make one. They don't rule out a panic.
 - Reported wandering is at least `--wander` lines in a row with no new progress, each of which was
   among the `--memory` lines before it. The verdict's counts of visits are exact.
 - In both, `--patience` has passed since the line that used up the allowance.
-- The way in, the last new progress and all the line numbers are the real ones. The report has the
-  numbers of the first and last lines, and a row for each line of the way in, in order.
+- The way in, the last new progress, the count of skipped lines and all the line numbers are the real
+  ones. The report has the numbers of the first and last lines, and a row for each line of the way
+  in, in order.
 
 **A verdict does come** (src/verdicts_liveness.stet), supposing that the clock never goes back.
 - A loop of up to `--longest-loop` lines with no new progress, which has had its laps and its
@@ -104,11 +156,16 @@ and a room number that is can make one. They don't rule out a panic.
   three laps of a loop. Hopping from loop to loop only delays it: if every N lines in a row take
   at least the patience, and L is `--longest-loop`, it comes by the time that
   `--wander` + N + L × ((`--repeats` + 1) × L + N) familiar lines have gone by.
+- Leaving out ignored ones, no more than `--state-gap` lines in a row are skipped, and without
+  `--state` none is (src/journal_laws.stet).
 
 **Only new progress buys time** (src/verdicts_laws.stet).
-- A line with a new item gets no verdict, and clears all laps, familiar lines in a row and timers.
+- A line with a new item, compared or skipped, gets no verdict, and clears all laps, familiar lines
+  in a row and timers.
 - No item is forgotten. Regaining one leaves the laps, the count of familiar lines and the patience
   just as the same line would if it declared nothing, so the verdict comes at the same line.
+- No verdict comes with a skipped line. Take away the ignored lines that have no new item, and the
+  same lines are compared, and a verdict comes with the same one.
 
 **Silence is never a loop** (src/lines_laws.stet).
 - Without new output there's no verdict. From the start of a line, any amount of white space, line
@@ -119,18 +176,18 @@ and a room number that is can make one. They don't rule out a panic.
 the step that asks it, and once that has finished, to the step that stops it, and to the report.
 
 ## What's only tested
-- Parsing the command line, stripping lines, and finding items in them.
+- Parsing the command line, stripping lines, and finding items, values and ignored text in them.
 - Dropping window titles, pictures and cursor movements, and colors and control characters from a
   line that has text too. Cutting a very long line into pieces.
 - The exit codes, and the rest of the report's wording, including the number of laps and how it shows
-  the loop, the visits, the last progress and each row.
+  the loop, the visits, the count of skipped lines, the last progress and each row.
 - All that touches the system, such as reading the output, delivering the request to save, seeing it
   confirmed, keeping output for a slow reader, and leaving no process running. src/main.tests has
   scripted bots, and test/ has real processes, helpers, terminals, signals, slow and stalled readers,
-  and a night of a million lines.
+  a night of a million lines, and one of three million skipped ones.
 
-Verdicts are also compared with a plain version's on 5,000 random walks.
+Verdicts are also compared with a plain version's on 15,000 random walks, most with skipped lines.
 
 Measured by hand, it handles about 800,000 short lines a second in under 15 MB. Output with no line
 breaks at all took 370 MB, and 32 MiB that waited for a reader took up to 70 MB. Memory grows over the
-night only with the number of different items.
+night only with the number of different items: ten million skipped lines took under 15 MB too.
