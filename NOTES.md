@@ -1,15 +1,17 @@
 # Notes
 
 ## Open questions about the spec
-- Should `--ignore` and `--state` see the whole of a line that's over 16 KiB? For now each piece
-  counts as a line, as it does everywhere else, so only the piece that has the text is ignored.
+- Has a score "gone up" if it only wins back lost points, as in 10, 4, 9? For now it has to beat its
+  best so far. Otherwise a bot that keeps dropping and taking a treasure would never be stopped,
+  against rules 4 and 7. So after a big loss or a restart, the climb back isn't progress.
 
 ## Rules that must always hold
 1. A loop that I'm shown really was printed, back to back among the compared lines, as often as it
    says, which is at least as many times as I asked for.
 2. The loop that I'm shown isn't a shorter loop written out several times.
 3. When my bot finds something new, its allowance starts over, even if that line is skipped.
-4. Regaining an item that it has had before, `round 2` included, buys the bot no time.
+4. Regaining an item that it has had before, `round 2` included, or points that it has lost, buys the
+   bot no time.
 5. My bot is never stopped for being quiet.
 6. A bot that's going in circles is asked to save before it's stopped, and none of its processes
    is left running.
@@ -19,8 +21,9 @@
 9. While under 32 MiB of output is waiting, how fast I read it never decides whether my bot gets to
    save, and I lose none of it.
 10. Ignored lines that declare nothing new, however many and wherever they fall, bring on or put off
-    a verdict no more than silence would.
+    a verdict no more than silence would. A kind's first score is new, though it isn't progress.
 11. No verdict comes with a skipped line, and a night of them doesn't make memory grow.
+12. A score that falls or stays the same never buys my bot time.
 
 ## Other rules that a user would notice
 - The bot's output and errors go to one terminal, so that it prints each line at once. Both come
@@ -28,8 +31,10 @@
 - A blank line counts as silence, and so does one of only colors, other escape sequences or ASCII
   control characters, however long. A line break ends any escape sequence. A no-break space is text.
 - A carriage return ends a line, and a line with over 16 KiB of text is judged in pieces of that
-  size. Line numbers count line feeds, so they match a log of the output.
+  size. Each piece counts as a line, for `--ignore` and `--state` too. Line numbers count line feeds,
+  so they match a log of the output.
 - A cursor movement doesn't end a line, and progress that's cut in two by a piece's end is missed.
+  A score that's cut is read as far as the piece goes, if its pattern still matches.
 - An allowance is both output and time: so many laps or familiar lines, and then `--patience`. So a
   map with twenty equal rows, printed in an instant, doesn't end the run.
 - A verdict comes only with a compared line, and for an exact loop only at the end of a lap. Patience
@@ -50,6 +55,9 @@
   other letter is a word, so `step 5 of 10` and `round 2b` lose theirs, as does `(round 2)`.
 - `--strip numbers` doesn't apply to items or to `--state` values, and with `--strip times` they all
   keep their counters.
+- White space before a score is passed over, as it is before an item's name. `+5` is no score.
+  Leading zeros count toward a score's 18 digits, and its sign and commas don't.
+- `--score` patterns with the same word in braces follow one score. An item of that kind is separate.
 - The request to save is the line `save` on the bot's input, unless other lines or a signal are chosen.
 - Once the bot has been asked to save, it's stopped even if it then makes progress or doesn't
   confirm the save. Any output that's printed after the request can confirm it, and none before.
