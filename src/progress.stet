@@ -1,4 +1,5 @@
 // Finds the progress that a line declares, and remembers what the bot has had before.
+import ./scores { Score }
 import ./stamps
 
 // Something gained, such as the item "lamp" or the level "3".
@@ -47,16 +48,34 @@ fn cut_at_hole(text: Str) -> (Str, Str, Str)? {
 // Returns every item that `line` declares. Their names are stripped, or "lamp (turn 9)" would be
 // new on every turn.
 pub fn Pattern.items_in(self, line: Str, stripper: stamps.Stripper) -> List<Item> {
-  // A line has lost any white space at its end, which the pattern may ask for.
-  padded = line + @after[@after.trim_end().size..]
-  var items = List<Item>(), rest = padded[..]
-  while @first_match(rest) is some((found, after)) {
+  var items = List<Item>()
+  @each_match(line, found => {
     name = stripper.strip_name(found, starts_line: @before.is_empty())
     if not name.is_empty() { items.push(Item { kind: @kind, name }) }
-    rest = after
-  }
+  })
 
   items
+}
+
+// Returns every score that `line` gives. Nothing is stripped, since a score may look like a stamp.
+pub fn Pattern.scores_in(self, line: Str) -> List<Score> {
+  var given = List<Score>()
+  @each_match(line, found => {
+    if scores.leading_number(found) is some(value) { given.push(Score { kind: @kind, value }) }
+  })
+
+  given
+}
+
+// Passes on the text in the hole of each match, from left to right.
+fn Pattern.each_match(self, line: Str, handle: fn(Str)) {
+  // A line has lost any white space at its end, which the pattern may ask for.
+  padded = line + @after[@after.trim_end().size..]
+  var rest = padded[..]
+  while @first_match(rest) is some((found, after)) {
+    handle(found)
+    rest = after
+  }
 }
 
 // Returns the text in the hole, and what follows the match.

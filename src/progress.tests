@@ -103,6 +103,18 @@ test "nothing else in front of the default pattern denies it" {
 // A search that went back over the line at each denial would run out of time.
 expect found_by_default("no PROGRESS:".repeat(200_000) + " lamp").is_empty()
 
+fn scored(pattern: Str, line: Str) -> List<Text> {
+  parsed = Pattern.read(pattern) else panic("the pattern is valid")
+  parsed.scores_in(line).map(score => "{score.kind} {score.value}")
+}
+
+test "scores are matched as items are, but nothing is stripped from them" {
+  expect scored(`gold={gold} `, "gold=7 gold=none gold=-1,200") == ["gold 7", "gold -1200"]
+  expect scored(`Score:{score}`, "no Score:   10  Moves: 31") == ["score 10"]
+  expect scored(`{score} points`, each("12.345 points", "12: points")) == ["score 12"]
+  expect scored(`{score} points`, "[9] 12 points").is_empty()
+}
+
 test "an item is new only once, and kinds are kept apart" {
   level = Item { kind: "level", name: "5" }
   score = Item { kind: "score", name: "5" }
