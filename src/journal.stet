@@ -1,4 +1,4 @@
-// Keeps what has to be known of the bot's past: its items, its latest states and its latest lines.
+// Keeps what has to be known of the bot's past: its items, scores, latest states and latest lines.
 //
 // The claims are about the *log*, which has every line of the run, and exists only in proofs.
 part journal_laws
@@ -6,10 +6,17 @@ part journal_laws
 import ./familiar
 import ./lines { Line }
 import ./progress { Item }
+import ./scores { Score, Scoreboard }
 import ./transcript { Transcript }
 
-// A line, with the items that it declares, and the time when it arrived.
-pub data Observation { line: Line, role: Role, items: List<Item>, time: MonotonicTime }
+// A line, with the items and scores that it declares, and the time when it arrived.
+pub data Observation {
+  line: Line,
+  role: Role,
+  items: List<Item>,
+  scores: List<Score>,
+  time: MonotonicTime,
+}
 
 // How a line is judged. One that's *compared* has a state, and any other is *skipped*.
 pub type Role =
@@ -25,7 +32,10 @@ pub fn Observation.state(self) -> Str? {
   }
 }
 
+// New progress. A score is given as an item whose name is its number.
 pub data Gain { item: Item, line_number: Int }
+
+fn as_item(score: Score) -> Item { Item { kind: score.kind, name: "{score.value}" } }
 
 pub type Novelty = progress | skipped | unfamiliar | familiar
 
@@ -101,6 +111,7 @@ pub spec fn is_last_gain(gain: Gain?, log: [Observation]) -> Bool {
 pub type Journal {
   pub readonly memory: familiar.Memory,
   collection: progress.Collection,
+  scoreboard: Scoreboard,
   pub readonly last_gain: Gain? = none,
   pub readonly transcript: Transcript,
   pub readonly log: ProofOnly<List<Observation>> = proof_only([]),
@@ -117,6 +128,7 @@ pub fn Journal.new(memory: Size, reach: Int, context: Size) -> Journal {
   Journal {
     memory: familiar.Memory.new(memory),
     collection: progress.Collection.new(),
+    scoreboard: Scoreboard.new(),
     transcript: Transcript.new(reach, context),
   }
 }
@@ -136,7 +148,9 @@ pub fn Journal.record(edit self, seen: Observation) -> Novelty {
     novelty = if @memory.visit(state) { :familiar } else { :unfamiliar }
   }
 
-  if @collection.add(seen.items) is some(item) {
+  new_item = @collection.add(seen.items)
+  new_best = @scoreboard.add(seen.scores)
+  if (new_best.map(as_item) else new_item) is some(item) {
     @last_gain = Gain { item, line_number: seen.line.number }
     return :progress
   }

@@ -13,6 +13,7 @@ const usual_gap = 200
 // Runs COMMAND, and stops it if its output shows that it's going in circles.
 pub data Options {
   progress: List<progress.Pattern>,  // how a line declares progress (default 'PROGRESS: {item}')
+  score: List<progress.Pattern>,     // where a line's score is, as in 'Score: {score}'
   ignore: List<Phrase>,              // skip every line that contains this text
   state: List<progress.Pattern>,     // where a line's state is, as in 'room={room} '
   state_gap: Gap?,                   // lines in a row with no state to skip (200 by default)
@@ -37,6 +38,7 @@ pub data Options {
 
 pub Options is cli.Cli {
   progress as "--progress PATTERN"
+  score as "--score PATTERN"
   ignore as "--ignore TEXT"
   state as "--state PATTERN"
   strip as "--strip"
@@ -96,5 +98,5 @@ pub fn Options.monitor(self) -> Monitor {
     state_gap: if @state.is_empty() { 0 } else { @state_gap else usual_gap },
   }
 
-  Monitor.new(rules, Reader.new(@strip, @counter, @progress, @state, @ignore))
+  Monitor.new(rules, Reader.new(@strip, @counter, @progress, @score, @state, @ignore))
 }

@@ -1,4 +1,4 @@
-// Decides whether a line is compared or skipped, and finds its state and its items.
+// Decides whether a line is compared or skipped, and finds its state, items and scores.
 import ./journal { Observation, Role }
 import ./lines { Line }
 import ./progress { Pattern }
@@ -8,6 +8,7 @@ pub type Reader {
   line_stripper: Stripper,
   item_stripper: Stripper,
   progress_patterns: List<Pattern>,
+  score_patterns: List<Pattern>,
   state_patterns: List<Pattern>,
   ignored: List<Text>,
 }
@@ -16,6 +17,7 @@ pub fn Reader.new(
   level: stamps.Level,
   counter_labels: [stamps.Label],
   progress_patterns: [Pattern],
+  score_patterns: [Pattern],
   state_patterns: [Pattern],
   ignored: [Text],
 ) -> Reader {
@@ -28,6 +30,7 @@ pub fn Reader.new(
     } else {
       copy progress_patterns
     },
+    score_patterns,
     state_patterns,
     ignored,
   }
@@ -40,7 +43,8 @@ pub fn Reader.read(self, take line: Line, time: MonotonicTime, gap_has_room: Boo
 
   role = @role_of(line.text, gap_has_room)
   items = @progress_patterns.flat_map(pattern => pattern.items_in(line.text, @item_stripper))
-  Observation { line, role, items, time }
+  scores = @score_patterns.flat_map(pattern => pattern.scores_in(line.text))
+  Observation { line, role, items, scores, time }
 }
 
 fn Reader.role_of(self, line: Str, gap_has_room: Bool) -> Role {

@@ -1,5 +1,6 @@
 fn is_ignored(text: Text, line: Str) -> Bool {
-  Reader.new(:counters, [], [], [], ["unused", text]).role_of(line, gap_has_room: false) is :ignored
+  Reader.new(:counters, [], [], [], [], ["unused", text]).role_of(line, gap_has_room: false)
+    is :ignored
 }
 
 test "an ignored text is plain, in the same case, and found before any stripping" {
@@ -17,7 +18,7 @@ expect not is_ignored(" dbg", "dbg")
 
 fn role(patterns: [Text], line: Str, level: stamps.Level = :counters) -> Role {
   parsed = patterns.map(pattern => Pattern.read(pattern) else panic("the pattern is valid"))
-  Reader.new(level, [], [], parsed, ["DEBUG"]).role_of(line, gap_has_room: true)
+  Reader.new(level, [], [], [], parsed, ["DEBUG"]).role_of(line, gap_has_room: true)
 }
 
 test "a state is in the order of the patterns, and then from left to right" {

@@ -1,4 +1,4 @@
-// Reads scores.
+// Reads scores, and remembers the best that the bot has had.
 
 const most_digits = 18
 const digits = ascii_set("0123456789")
@@ -17,4 +17,24 @@ pub fn leading_number(text: Str) -> Int? {
   if written.size > most_digits { return none }
   magnitude = written.parse_digits(10) else panic("18 digits fit in an Int")
   if text.starts_with("-") { -magnitude } else { magnitude }
+}
+
+// The best score of each kind. Beating the latest one isn't enough, or a bot could lose and regain
+// the same points all night.
+pub type Scoreboard { bests: Map<Text, Int> = Map() }
+
+pub fn Scoreboard.new() -> Scoreboard { Scoreboard {} }
+
+// Adds the scores in order, and returns the last of them that beat the best of its kind.
+pub fn Scoreboard.add(edit self, given: [Score]) -> Score? {
+  var latest: Score? = none
+  for score in given {
+    edit best = @bests.get_or_insert(score.kind, score.value)
+    if score.value > best {
+      best = score.value
+      latest = score
+    }
+  }
+
+  latest
 }

@@ -27,3 +27,15 @@ test "any score is read back, with or without commas" (value: Value, rest: Text)
   expect leading_number("{value} {rest}") == value
   expect leading_number("{value.with_commas()} {rest}") == value
 }
+
+fn gold(value: Int) -> Score { Score { kind: "gold", value } }
+fn fame(value: Int) -> Score { Score { kind: "fame", value } }
+
+test "a score has to beat the best of its own kind, even on one line" {
+  var board = Scoreboard.new()
+  expect board.add([gold(-5), fame(100)]) is none
+  expect board.add([gold(-5), gold(-9), gold(-6), gold(-5)]) is none
+  expect board.add([fame(101), gold(-4), fame(99)]) == gold(-4)
+  expect board.add([gold(9), gold(8)]) == gold(9)
+  expect Scoreboard.new().add([gold(1), gold(2)]) == gold(2)
+}

@@ -31,7 +31,7 @@ fn letters_of(texts: [Text]) -> Text { texts.map(text => copy text.last_bytes(1)
 // Each letter is a line, which arrives a second after the one before. Returns the first verdict.
 fn judge(letters: Str, rules: Rules = strict) -> Text {
   pattern = Pattern.read(`room={room} `) else panic("the pattern is valid")
-  var monitor = Monitor.new(rules, Reader.new(:counters, [], [], [pattern], ["log"]))
+  var monitor = Monitor.new(rules, Reader.new(:counters, [], [], [], [pattern], ["log"]))
   start = Clock.monotonic()
   for at, byte in letters.bytes {
     if monitor.feed("{line_for(Char(byte))}\n", start + 1s * at) is some(verdict) {
