@@ -13,7 +13,8 @@ const strict = Rules {
   state_gap: 3,
 }
 
-// The line that a letter stands for, which ends with that letter. A capital declares an item.
+// The line that a letter stands for, which ends with that letter. A capital declares an item, and a
+// digit gives a score.
 fn line_for(letter: Char) -> Text {
   match letter {
     ' ' => ""
@@ -22,16 +23,23 @@ fn line_for(letter: Char) -> Text {
     'm' | 'n' => "no value {letter}"
     'N' => "PROGRESS: N"
     'A'..='Z' => "room={letter} PROGRESS: {letter}"
+    '1'..='3' => "score={score_for(letter)} room={letter}"
+    '4'..='6' => "log score={score_for(letter)} {letter}"
+    '7'..='9' => "score={score_for(letter)} {letter}"
     else => "room={letter}"
   }
 }
+
+// Each group of three digits gives -1, 0 and 1.
+fn score_for(digit: Char) -> Int { (Int(digit) - Int('1')) % 3 - 1 }
 
 fn letters_of(texts: [Text]) -> Text { texts.map(text => copy text.last_bytes(1)).join("") }
 
 // Each letter is a line, which arrives a second after the one before. Returns the first verdict.
 fn judge(letters: Str, rules: Rules = strict) -> Text {
   pattern = Pattern.read(`room={room} `) else panic("the pattern is valid")
-  var monitor = Monitor.new(rules, Reader.new(:counters, [], [], [], [pattern], ["log"]))
+  scoring = Pattern.read(`score={score}`) else panic("the pattern is valid")
+  var monitor = Monitor.new(rules, Reader.new(:counters, [], [], [scoring], [pattern], ["log"]))
   start = Clock.monotonic()
   for at, byte in letters.bytes {
     if monitor.feed("{line_for(Char(byte))}\n", start + 1s * at) is some(verdict) {
@@ -136,7 +144,7 @@ fn plain_judge(output: Str, rules: Rules) -> Text {
     }
 
     end = letters.size
-    if letter is 'A'..='Z' and not output[..now].has(letter) {
+    if plain_is_progress(output[..now], letter) {
       reset = end
       familiar_from = end
     }
@@ -169,16 +177,29 @@ fn plain_judge(output: Str, rules: Rules) -> Text {
   "no verdict"
 }
 
+fn plain_is_progress(earlier: Str, letter: u8) -> Bool {
+  if not letter.is_digit() { return letter is 'A'..='Z' and not earlier.has(letter) }
+  best = earlier.char_list().filter(each => each.is_digit()).map(score_for).max() else return false
+  score_for(Char(letter)) > best
+}
+
+const ignored_letters = "iI456"
+const valueless_letters = "mnN789"
+
+fn plain_has_value(letter: u8) -> Bool {
+  letter != ' ' and not ignored_letters.has(letter) and not valueless_letters.has(letter)
+}
+
 fn plain_is_compared(earlier: Str, letter: u8, state_gap: Int) -> Bool {
-  if letter is ' ' | 'i' | 'I' { return false }
-  if letter is not 'm' | 'n' | 'N' { return true }
-  last_value = earlier.bytes.find_last_where(byte => not " iImnN".has(byte)) else -1
-  earlier.bytes[last_value + 1..].count(byte => byte is 'm' | 'n' | 'N') >= state_gap
+  if not valueless_letters.has(letter) { return plain_has_value(letter) }
+  last_value = earlier.bytes.find_last_where(plain_has_value) else -1
+  earlier.bytes[last_value + 1..].count(byte => valueless_letters.has(byte)) >= state_gap
 }
 
 fn plain_span(output: Str, places: [Int]) -> Text {
   (start, end) = (places[0], places[places.size - 1] + 1)
-  lead_in = output[..start].replace(" ", "").replace("i", "").replace("I", "")
+  lead_in =
+    output.bytes[..start].filter(byte => byte != ' ' and not ignored_letters.has(byte)).utf8_lossy()
   skipped_count = output[start..end].replace(" ", "").size - places.size
   span = "at {start + 1}-{end} after '{lead_in.last_bytes(2)}'"
   if skipped_count > 0 { "{span}, skipping {skipped_count}" } else { span }
@@ -208,7 +229,7 @@ fn random_rules(edit rng: random.Rng) -> Rules {
 }
 
 test "random walks get the plain version's verdict" {
-  alphabet = each("aaabbbccdKL", "aaabbbccdKL iiImmnN", "abmmmnnN i")
+  alphabet = each("aaabbbccdKL", "aaabbbccdKL iiImmnN", "abmmmnnN i", "aaaabbbbK123456789")
   var rng = random.new(1), exact = 0, wandering = 0
   for _ in 0..5000 {
     letters = random_walk(edit rng, alphabet)
@@ -229,5 +250,15 @@ test "ignored lines with nothing new get the verdict that silence would" {
     quiet = noisy.replace("i", " ").replace("I", " ")
     rules = random_rules(edit rng)
     expect judge("I{noisy}", rules).cut(',').0 == judge("I{quiet}", rules).cut(',').0
+  }
+}
+
+test "ignored scores that don't beat the first get the verdict that silence would" {
+  var rng = random.new(3)
+  for _ in 0..2000 {
+    noisy = random_walk(edit rng, "aabbcKmn13456")
+    quiet = noisy.replace("4", " ").replace("5", " ")
+    rules = random_rules(edit rng)
+    expect judge("5{noisy}", rules).cut(',').0 == judge("5{quiet}", rules).cut(',').0
   }
 }
