@@ -86,6 +86,8 @@ pub spec fn has_gained(log: [Observation], item: Item) -> Bool {
   any seen in log { seen.items.has(item) }
 }
 
+pub spec fn scores_of(log: [Observation]) -> [Score] { log.flat_map(seen => seen.scores) }
+
 // How new `seen` is, coming after `log`.
 pub spec fn novelty_of(log: [Observation], seen: Observation, memory: Int) -> Novelty {
   if is_progress(log, seen) { return :progress }
@@ -94,18 +96,21 @@ pub spec fn novelty_of(log: [Observation], seen: Observation, memory: Int) -> No
 }
 
 pub spec fn is_progress(log: [Observation], seen: Observation) -> Bool {
-  any item in seen.items { not has_gained(log, item) }
+  scores.last_new_best(scores_of(log), seen.scores) is not none
+    or any item in seen.items { not has_gained(log, item) }
 }
 
-// Whether `gain` names the last line with a new item, and such an item. It's none if no line has.
+// Whether `gain` names the last line with new progress, and its last new best score, or else a new
+// item. It's none if no line has any.
 pub spec fn is_last_gain(gain: Gain?, log: [Observation]) -> Bool {
   seen = log.last() else return gain is none
   earlier = log[..log.size - 1]
   if not is_progress(earlier, seen) { return is_last_gain(gain, earlier) }
-  gain is some(Gain { item, line_number })
-    and line_number == seen.line.number
-    and seen.items.has(item)
-    and not has_gained(earlier, item)
+  Gain { item, line_number } = gain else return false
+  line_number == seen.line.number and match scores.last_new_best(scores_of(earlier), seen.scores) {
+    some(score) => item.kind == score.kind and item.name == "{score.value}"
+    none => seen.items.has(item) and not has_gained(earlier, item)
+  }
 }
 
 pub type Journal {
@@ -118,6 +123,7 @@ pub type Journal {
 }
   // No item is forgotten.
   claim every item: Item { @collection.items.has(item) == has_gained(@log, item) }
+  claim @scoreboard.history == scores_of(@log)
   claim is_last_gain(@last_gain, @log)
   claim @memory.history == states_of(@log)
   claim @transcript.log == @log

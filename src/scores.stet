@@ -1,4 +1,5 @@
 // Reads scores, and remembers the best that the bot has had.
+part scores_laws
 
 const most_digits = 18
 const digits = ascii_set("0123456789")
@@ -19,22 +20,58 @@ pub fn leading_number(text: Str) -> Int? {
   if text.starts_with("-") { -magnitude } else { magnitude }
 }
 
-// The best score of each kind. Beating the latest one isn't enough, or a bot could lose and regain
-// the same points all night.
-pub type Scoreboard { bests: Map<Text, Int> = Map() }
+pub spec fn has_reached(earlier: [Score], score: Score) -> Bool {
+  any had in earlier { had.kind == score.kind and had.value >= score.value }
+}
+
+// A kind's first score is only the starting point. A later one has to beat all before it, and not
+// just the latest, or a bot could lose and regain the same points all night.
+pub spec fn is_new_best(earlier: [Score], score: Score) -> Bool {
+  not has_reached(earlier, score) and any had in earlier { had.kind == score.kind }
+}
+
+// The last of `given` that's a new best, when they come in order after `earlier`.
+pub spec fn last_new_best(earlier: [Score], given: [Score]) -> Score? {
+  claim (result is not none) == any at, score in given { is_new_best(earlier + given[..at], score) }
+
+  score = given.last() else return none
+  before = given[..given.size - 1]
+  if is_new_best(earlier + before, score) { score } else { last_new_best(earlier, before) }
+}
+
+// The best score of each kind.
+pub type Scoreboard {
+  bests: Map<Text, Int> = Map(),
+  pub readonly history: ProofOnly<List<Score>> = proof_only([]),
+}
+  claim every kind, value in @bests { @history.has(Score { kind, value }) }
+  claim every had in @history { @bests.get(had.kind) is some(best) and best >= had.value }
 
 pub fn Scoreboard.new() -> Scoreboard { Scoreboard {} }
 
 // Adds the scores in order, and returns the last of them that beat the best of its kind.
 pub fn Scoreboard.add(edit self, given: [Score]) -> Score? {
+  claim result == last_new_best(old @history, given)
+  claim @history == old @history + given
+
   var latest: Score? = none
-  for score in given {
-    edit best = @bests.get_or_insert(score.kind, score.value)
-    if score.value > best {
-      best = score.value
-      latest = score
-    }
+  for at, score in given {
+    invariant latest == last_new_best(old @history, given[..at])
+    invariant @history == old @history + given[..at]
+
+    if @add_one(score) { latest = score }
   }
 
   latest
+}
+
+fn Scoreboard.add_one(edit self, score: Score) -> Bool {
+  claim result == is_new_best(old @history, score)
+  claim @history == old @history + [score]
+
+  @history = proof_only(@history + [score])
+  edit best = @bests.get_or_insert(score.kind, score.value)
+  if score.value <= best { return false }
+  best = score.value
+  true
 }

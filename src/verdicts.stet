@@ -4,8 +4,9 @@
 part verdicts_laws, verdicts_liveness
 
 import ./cycles
-import ./journal { Gain, Observation, compared, through }
+import ./journal { Gain, Observation, compared, scores_of, through }
 import ./progress { Item }
+import ./scores
 import ./transcript { Entry }
 
 pub type Repeats = Int where 2 <= it <= 1 << 56

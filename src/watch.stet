@@ -91,7 +91,7 @@ pub fn Watch.observe(edit self, seen: Observation) -> Verdict? {
       and @stretch.streak is none
   }
 
-  // Regaining an item doesn't.
+  // Regaining an item doesn't, and nor does a score that's no better than before.
   claim if not is_progress and seen.state() is some(state) {
     @stretch.tracker.history == old @stretch.tracker.history + [state]
   }
