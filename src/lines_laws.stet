@@ -57,7 +57,6 @@ pub proof fn ordinary_line_is_kept(before: [u8], text: [u8]) {
     == lines_in(before) + [SpecLine { number: 1 + before.count_of('\n'), text: spec_text(text) }]
 
   reads_ordinary(before, text)
-  prove (before + text + ['\n'])[..before.size + text.size] == before + text
   prove spec_text(text).size > 0
 }
 
