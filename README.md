@@ -46,11 +46,27 @@ Otherwise the exit code is the bot's own, or 2 for a wrong option, 125 if output
 127 if the bot can't be started, and 141 if the reader of the output went away.
 
 **Progress.** By default, `PROGRESS: lamp` declares an item, and `NO PROGRESS: 17 turns` doesn't. To
-use the game's own words, give `--progress 'You take the {item}.'` or `--progress 'Score: {score}'`,
+use the game's own words, give `--progress 'You take the {item}.'` or `--progress 'Level {level}'`,
 as often as you need. These match anywhere in a line. The word in braces is the kind of thing gained,
-so level 5 and score 5 are different. Something that the bot has never had before resets both
+so level 5 and item 5 are different. Something that the bot has never had before resets both
 allowances. A name loses its stamps, so `lamp (turn 9)` isn't new on every turn. But one that's only
 a counter, such as `round 2` or `step 5/10`, keeps its numbers.
+
+**Scores.** For a score, use `--score 'Score: {score}'`, since `--progress` would take each lower one
+for something new. It's written and matched like a `--progress` pattern, on skipped lines too, and can
+be repeated. It doesn't replace the default `PROGRESS:` pattern.
+
+- Each kind, named by the word in braces, is followed separately. Its first score is only the starting
+  point. One that beats its best so far resets both allowances, and a later report says
+  `Its last new progress was score "1200", at line 9.` Falling, staying the same and winning back lost
+  points aren't progress, so in 10, 4, 9, 10, 11 only the 11 is.
+- The score is the whole number that begins the text in the braces, with nothing stripped: an optional
+  `-`, then digits. A comma with exactly three digits carries it on. So `1,200` is 1200, and `010`,
+  `10.5` and `10  Moves: 31` are all 10. With no such number, or over 18 digits, there's no score.
+- A line's scores are taken after its items, in the order of the options and then from left to right.
+  The report names the last that was progress.
+- It doesn't change how lines are compared. If the score changes with every move, keep it from hiding
+  a loop with [`--state` or `--ignore`](#which-lines-matter).
 
 **Stripping.** Lines are compared without their colors, and without what `--strip` names:
 
@@ -128,15 +144,16 @@ value, but no ignored ones.
 | a spinner, such as `thinking /` | Each redraw is a line, so it may be stopped while it thinks. | `--ignore thinking`. A bot that then prints nothing else is never stopped, like a silent one. |
 | the item `picture frame 2` | The 2 is taken for a counter, so it isn't new after `picture frame 1`. | `--strip times`, or `--progress 'picture frame {frame}'` beside your other patterns |
 | the item `lamp [42]` | It's new for each number, so the bot may never be stopped. | `--progress 'PROGRESS: {item} ['`, with `--strip numbers` to make the lines equal too, or `--ignore PROGRESS:` to skip them |
+| a score that climbs back after a big loss or a restart | It isn't progress until it beats its best, so the bot may be stopped if it only visits familiar places meanwhile. | A larger `--wander`, `--repeats` or `--patience` |
 | a line of over 16 KiB | Each piece of that size counts as a line, so `--ignore` skips only those that have its text. | `--state`, which skips the pieces with no value |
 | no line breaks, as when it draws by moving the cursor | It's judged in pieces of 16 KiB, so it may never be stopped, and progress that's cut in two is missed. | There's no option for this. |
 
 ## What's proved
 These hold for any output, however it's cut into chunks, from the bytes that are read from the bot
 to the verdict that it's stopped for, and by the numbers in the parsed options. They take each
-line's stripped text, its values, its items and whether it's ignored as given, so a counter that isn't
-stripped can still hide a loop, and a room number that is can make one. They don't rule out a panic.
-Loops and wandering are among the compared lines, with any number of skipped ones between them.
+line's stripped text, its values, items and scores, and whether it's ignored as given, so a counter that
+isn't stripped can still hide a loop, and a room number that is can make one. They don't rule out a
+panic. Loops and wandering are among the compared lines, with any number of skipped ones between them.
 
 **Every verdict is true** (src/verdicts.stet).
 - A reported loop was just printed, back to back, as many times as the verdict says, which is at
@@ -160,12 +177,14 @@ Loops and wandering are among the compared lines, with any number of skipped one
   `--state` none is (src/journal_laws.stet).
 
 **Only new progress buys time** (src/verdicts_laws.stet).
-- A line with a new item, compared or skipped, gets no verdict, and clears all laps, familiar lines
-  in a row and timers.
+- A line with new progress, compared or skipped, gets no verdict, and clears all laps, familiar lines
+  in a row and timers. That's a line with a new item, or with a score that isn't the first of its kind
+  and is above all the earlier ones.
 - No item is forgotten. Regaining one leaves the laps, the count of familiar lines and the patience
   just as the same line would if it declared nothing, so the verdict comes at the same line.
-- No verdict comes with a skipped line. Take away the ignored lines that have no new item, and the
-  same lines are compared, and a verdict comes with the same one.
+- The same goes for a score that falls, stays the same or only wins back lost points.
+- No verdict comes with a skipped line. Take away the ignored lines that have neither new progress nor
+  a kind's first score, and the same lines are compared, and a verdict comes with the same one.
 
 **Silence is never a loop** (src/lines_laws.stet).
 - Without new output there's no verdict. From the start of a line, any amount of white space, line
@@ -176,7 +195,7 @@ Loops and wandering are among the compared lines, with any number of skipped one
 the step that asks it, and once that has finished, to the step that stops it, and to the report.
 
 ## What's only tested
-- Parsing the command line, stripping lines, and finding items, values and ignored text in them.
+- Parsing the command line, stripping lines, and finding items, scores, values and ignored text in them.
 - Dropping window titles, pictures and cursor movements, and colors and control characters from a
   line that has text too. Cutting a very long line into pieces.
 - The exit codes, and the rest of the report's wording, including the number of laps and how it shows
@@ -184,9 +203,10 @@ the step that asks it, and once that has finished, to the step that stops it, an
 - All that touches the system, such as reading the output, delivering the request to save, seeing it
   confirmed, keeping output for a slow reader, and leaving no process running. src/main.tests has
   scripted bots, and test/ has real processes, helpers, terminals, signals, slow and stalled readers,
-  a night of a million lines, and one of three million skipped ones.
+  a night of a million lines, one of a million scores, and one of three million skipped ones.
 
-Verdicts are also compared with a plain version's on 15,000 random walks, most with skipped lines.
+Verdicts are also compared with a plain version's on 20,000 random walks, most with skipped lines and
+some with scores.
 
 Measured by hand, it handles about 800,000 short lines a second in under 15 MB. Output with no line
 breaks at all took 370 MB, and 32 MiB that waited for a reader took up to 70 MB. Memory grows over the
