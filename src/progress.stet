@@ -1,4 +1,5 @@
 // Finds the progress that a line declares, and remembers what the bot has had before.
+import hint
 import ./scores { Score }
 import ./stamps
 
@@ -59,6 +60,7 @@ pub fn Pattern.items_in(self, line: Str, stripper: stamps.Stripper) -> List<Item
 
 // Returns every score that `line` gives. Nothing is stripped, since a score may look like a stamp.
 pub fn Pattern.scores_in(self, line: Str) -> List<Score> {
+  hint.no_inline()  // Inlined, it slows down runs that have no --score.
   var given = List<Score>()
   @each_match(line, found => {
     if scores.leading_number(found) is some(value) { given.push(Score { kind: @kind, value }) }
@@ -68,7 +70,7 @@ pub fn Pattern.scores_in(self, line: Str) -> List<Score> {
 }
 
 // Passes on the text in the hole of each match, from left to right.
-fn Pattern.each_match(self, line: Str, handle: fn(Str)) {
+inline fn Pattern.each_match(self, line: Str, handle: fn(Str)) {
   // A line has lost any white space at its end, which the pattern may ask for.
   padded = line + @after[@after.trim_end().size..]
   var rest = padded[..]
