@@ -155,7 +155,9 @@ pub fn Journal.record(edit self, seen: Observation) -> Novelty {
   }
 
   new_item = @collection.add(seen.items)
-  new_best = @scoreboard.add(seen.scores)
+
+  // Most lines have no score, and the call alone would slow them down.
+  new_best = if seen.scores.is_empty() { none } else { @scoreboard.add(seen.scores) }
   if (new_best.map(as_item) else new_item) is some(item) {
     @last_gain = Gain { item, line_number: seen.line.number }
     return :progress

@@ -1,5 +1,4 @@
 // Finds the progress that a line declares, and remembers what the bot has had before.
-import hint
 import ./scores { Score }
 import ./stamps
 
@@ -60,7 +59,6 @@ pub fn Pattern.items_in(self, line: Str, stripper: stamps.Stripper) -> List<Item
 
 // Returns every score that `line` gives. Nothing is stripped, since a score may look like a stamp.
 pub fn Pattern.scores_in(self, line: Str) -> List<Score> {
-  hint.no_inline()  // Inlined, it slows down runs that have no --score.
   var given = List<Score>()
   @each_match(line, found => {
     if scores.leading_number(found) is some(value) { given.push(Score { kind: @kind, value }) }

@@ -37,7 +37,12 @@ pub fn Reader.new(
 }
 
 // A line with no value is skipped if `gap_has_room`.
-pub fn Reader.read(self, take line: Line, time: MonotonicTime, gap_has_room: Bool) -> Observation {
+pub inline fn Reader.read(
+  self,
+  take line: Line,
+  time: MonotonicTime,
+  gap_has_room: Bool,
+) -> Observation {
   claim result.line == line and result.time == time
   claim if gap_has_room { result.role is not :whole(_) } else { result.role is not :in_gap }
 
