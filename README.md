@@ -149,11 +149,14 @@ value, but no ignored ones.
 | no line breaks, as when it draws by moving the cursor | It's judged in pieces of 16 KiB, so it may never be stopped, and progress that's cut in two is missed. | There's no option for this. |
 
 ## What's proved
-These hold for any output, however it's cut into chunks, from the bytes that are read from the bot
-to the verdict that it's stopped for, and by the numbers in the parsed options. They take each
-line's stripped text, its values, items and scores, and whether it's ignored as given, so a counter that
-isn't stripped can still hide a loop, and a room number that is can make one. They don't rule out a
-panic. Loops and wandering are among the compared lines, with any number of skipped ones between them.
+A **verdict** is the decision that the bot is going in circles. The rules below hold for any output,
+from the bytes that are read to the verdict, though they don't rule out a panic. Loops and wandering
+are among the compared lines, with any number of skipped ones between them. The rules share two gaps:
+
+- What a line means is only tested: its stripped text, its values, items and scores, and whether it's
+  ignored. So a counter that isn't stripped can still hide a loop, and a room number that is can make one.
+- A line's time is when `circles` read it. So `--patience` also runs while a slow reader holds the bot
+  up, and a paused pager can get a healthy bot stopped (see REVIEWS.md).
 
 **Every verdict is true** (src/verdicts.stet).
 - A reported loop was just printed, back to back, as many times as the verdict says, which is at
@@ -170,29 +173,30 @@ panic. Loops and wandering are among the compared lines, with any number of skip
 - A loop of up to `--longest-loop` lines with no new progress, which has had its laps and its
   patience, gets one within a lap.
 - Wandering that has had its lines and its patience gets one at once, unless the output ends with
-  three laps of a loop. Hopping from loop to loop only delays it: if every N lines in a row take
-  at least the patience, and L is `--longest-loop`, it comes by the time that
-  `--wander` + N + L × ((`--repeats` + 1) × L + N) familiar lines have gone by.
+  three laps of a loop. Hopping from loop to loop can't put it off forever, but the proved limit is
+  loose. With the default options and ten lines a second, it's about 900,000 familiar lines, or 25 hours.
 - Leaving out ignored ones, no more than `--state-gap` lines in a row are skipped, and without
   `--state` none is (src/journal_laws.stet).
 
-**Only new progress buys time** (src/verdicts_laws.stet).
-- A line with new progress, compared or skipped, gets no verdict, and clears all laps, familiar lines
-  in a row and timers. That's a line with a new item, or with a score that isn't the first of its kind
-  and is above all the earlier ones.
-- No item is forgotten. Regaining one leaves the laps, the count of familiar lines and the patience
-  just as the same line would if it declared nothing, so the verdict comes at the same line.
-- The same goes for a score that falls, stays the same or only wins back lost points.
-- No verdict comes with a skipped line. Take away the ignored lines that have neither new progress nor
-  a kind's first score, and the same lines are compared, and a verdict comes with the same one.
+**New progress buys time, and regaining doesn't** (src/verdicts_laws.stet).
+- New progress is an item that the bot has never had, or a score above all earlier ones of its kind.
+  A kind's first score doesn't count.
+- A line with new progress, compared or skipped, gets no verdict, and both allowances and the patience
+  start over.
+- A regained item counts for nothing, and so does a score that falls, stays the same or only wins back
+  lost points. The verdict comes just when it would if that line had declared nothing. The line is
+  still compared as usual, so without `--state` or `--ignore`, a score that keeps falling can hide a loop.
+- No verdict comes with a skipped line. Ignored lines bring on or put off a verdict no more than silence
+  would, unless they have new progress or a kind's first score.
 
 **Silence is never a loop** (src/lines_laws.stet).
-- Without new output there's no verdict. From the start of a line, any amount of white space, line
-  breaks, control characters and colors gets no verdict, and adds no laps or familiar lines.
+- Without new output there's no verdict. From the start of a line, any amount of ASCII white space,
+  line breaks, control characters and colors gets no verdict, and adds no laps or familiar lines.
 - A line of plain text under 16 KiB is read as it was printed, apart from white space at its end.
 
-**Stopping** (src/main.stet). The bot is only asked to save after a verdict. Every verdict leads to
-the step that asks it, and once that has finished, to the step that stops it, and to the report.
+**Stopping** (src/main.stet). The bot is only asked to save after a verdict. After every verdict,
+`circles` tries to ask it to save, then tries to stop it, and prints the report. That the request
+arrives and the bot ends is only tested.
 
 ## What's only tested
 - Parsing the command line, stripping lines, and finding items, scores, values and ignored text in them.
