@@ -57,3 +57,59 @@ bot doesn't get environment variables whose names begin with `STET_`.
 - Each save signal, six signals to `circles` itself, including SIGKILL, helpers in their own session,
   a suspended bot, and one that reads a real terminal.
 - `circles` inside itself, piped into itself, reached through a link, and deleted while it ran.
+
+## 2027-01-08, at f1c2c61
+I ran the built program, looking where the review above didn't, and found two more bugs. Neither
+happens with the default options. The code hasn't changed since that review.
+
+### 3. `--strip numbers` keeps minus signs, so they hide a loop
+This bot.py paces two rooms, and prints its sixteen action values with each move:
+
+    import random
+    for turn in range(300000):
+        print(["Hall", "Cave"][turn % 2], *(f"{random.uniform(-1, 1):.2f}" for _ in range(16)))
+
+- **Input:** `circles --patience 0s --strip numbers python3 bot.py`
+- **Right answer:** exit code 124 and `exact loop of 2 lines, repeated 20 times (lines 1 to 40)`, as
+  with `uniform(0, 1)`. The lines differ only in their numbers, and README.md says that `numbers`
+  ignores "every number". Its own example of noise, `reward=-0.31`, is a negative one.
+- **What it did:** it let all 300,000 lines pass, and exited 0. With just one value that's sometimes
+  negative, as in `Hall reward=-0.31`, it took 2,004 lines and called the loop `wandering among 4
+  familiar states` (123). It listed `Hall reward=<n>` and `Hall reward=- <n>` as different ones.
+
+### 4. A large `--context` makes a healthy run take minutes
+Someone who wants to see the whole way in would raise it, and neither the help nor README.md gives a limit.
+
+    seq 100000 | sed 's/.*/Room &\nYou see nothing special./' > log
+
+- **Input:** `circles --context 50000 cat log > /dev/null`. That's 200,000 lines, or 3.6 MB, with no loop.
+- **Right answer:** exit code 0 in about 0.4 seconds, as with the default `--context`. The option only
+  says how many lines a report shows, and this run has no report.
+- **What it did:** it exited 0 after 2 minutes, and after 16 seconds with `--context 10000`. That's
+  under 2,000 lines a second, against README.md's 800,000, and a faster bot has to wait for it.
+
+### For the owner to decide
+I saw each of these. They follow the written rules, or no rule covers them.
+
+| With | And | What happens |
+|-|-|-|
+| `--save-wait 60s` | a bot that leaves a 7-second save to a helper, and exits | The helper gets only `--grace`, and is killed after 5 seconds, so there's no saved game. The report does say that the save wasn't confirmed. |
+| a save under way | SIGHUP to `circles`, as when a connection drops | The rest of `--save-wait` is dropped, and SIGTERM left the saved game half written. |
+| any `--strip`, and with `--state` too | a place such as `pos 10:20:31`, or items such as `diary 1893-04-02` | They're taken for timestamps, so a bot that's exploring or collecting is stopped as an exact loop. No `--strip` keeps them. |
+| the default `--memory` | a loop of 10,001 different lines | It ran its 50 laps unstopped, though README.md says that "a longer loop counts as wandering". A larger `--memory` finds it. |
+| `--ignore search` | `search IN_PROGRESS: 812 nodes` between its moves | The default pattern takes each for a new item, so it's never stopped. |
+| `--counter ход` | `Ход 42: Зал` | A counter's word matches in any case only if it's ASCII, so it's never stopped. Nor is `Hall, turn -42`, at the default `--strip`. |
+| a bot that asks for a password on /dev/tty | even `--save-signal`, which passes on standard input | The prompt shows, but what's typed is echoed and never reaches the bot, which waits forever. |
+| Ctrl-Z, or SIGTSTP | a bot like that of bug 1, with maps of 1,000 rows | Only `circles` is suspended, and patience runs on. After 35 seconds of that, one run in three was stopped as a loop. So bug 1 doesn't need a slow reader. |
+| `kill -9 $(pidof /path/to/circles)` | a helper in its own session | That also kills the runtime's tracking process, and the helper keeps running. |
+
+### Tried, with nothing wrong
+- 4,200 short runs, 16 at a time, of bots that exit, save, set their terminal or are interactive shells.
+  Every exit code, output and confirmation was right.
+- What the bot inherits: limits, umask, descriptors, odd variables, and arguments such as `--` and `--help`.
+- Bots under `timeout`, `setsid`, `script` or job control, or in a pipeline, all got SIGTERM and their grace.
+  Nothing was left of 1,500 helpers that ignore it, or of one that keeps forking. 2,000 orphans left no zombies.
+- Output to a non-blocking pipe, a socket, a terminal or `>(…)`. A reader that quits during the save, and
+  `circles` suspended during it. An ignored SIGCHLD, and tight limits on files, stack and address space.
+- About 45 ways of writing stamps. The usual ones are stripped, but not `20.33.09`, `100:33:09` or the
+  counter in `20:33:09 INFO [42]`.
