@@ -1,9 +1,7 @@
 # Notes
 
 ## Open questions about the spec
-- Has a score "gone up" if it only wins back lost points, as in 10, 4, 9? For now it has to beat its
-  best so far. Otherwise a bot that keeps dropping and taking a treasure would never be stopped,
-  against rules 4 and 7. So after a big loss or a restart, the climb back isn't progress.
+None.
 
 ## Rules that must always hold
 1. A loop that I'm shown really was printed, back to back among the compared lines, as often as it
@@ -23,7 +21,7 @@
 10. Ignored lines that declare nothing new, however many and wherever they fall, bring on or put off
     a verdict no more than silence would. A kind's first score is new, though it isn't progress.
 11. No verdict comes with a skipped line, and a night of them doesn't make memory grow.
-12. A score that falls or stays the same never buys my bot time.
+12. A score has to beat its best so far to buy my bot time. One that falls or stays the same never does.
 
 ## Other rules that a user would notice
 - The bot's output and errors go to one terminal, so that it prints each line at once. Both come
