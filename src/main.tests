@@ -576,6 +576,46 @@ test "only a whole number is a score, and the default pattern still declares ite
   })
 }
 
+test "a comma after the braces doesn't cut a score short, and is still required" {
+  options = by_room + ` --score 'Score: {score},'`
+  scores = words("1,200 1,201 1,250 1,999 1,000,000 1,000,001")
+  rising = List.filled_by(6, at => "room=Hall Score: {scores[at]}, Moves: {at + 1}")
+  falling = """
+    room=Hall Score: 1,000, Moves: 1
+    room=Hall Score: 999, Moves: 2
+    room=Hall Score: 2,000
+    """
+  with_bot(Script {}, () => {
+    expect replayed(options, rising).exit_code == 0
+    result = replayed(options, [falling])
+    expect result.exit_code == 124
+    expect result.stderr.contains("""
+      exact loop of 1 line, repeated 3 times (lines 1 to 3)
+      It never declared any progress.
+      """)
+  })
+}
+
+test "a space after the braces doesn't hide a padded score" {
+  output = """
+    room=Hall Score:    9  Moves: 1
+    room=Hall Score:   10/350  Moves: 2
+    room=Hall Score:   10  Moves: 3
+    room=Hall Score:   11
+    room=Hall Score:   11  Moves: 5
+    room=Hall Score:   -5  Moves: 6
+    room=Hall Score:   11  Moves: 7
+    """
+  with_bot(Script {}, () => {
+    result = replayed(by_room + ` --score 'Score: {score} '`, [output])
+    expect result.exit_code == 124
+    expect result.stderr.contains("""
+      exact loop of 1 line, repeated 3 times (lines 5 to 7)
+      Its last new progress was score "11", at line 4.
+      """)
+  })
+}
+
 test "--score doesn't change how lines are compared" {
   with_bot(Script {}, () => {
     expect replayed(scoring, pacing("9 8 7 6 5 4")).exit_code == 0
