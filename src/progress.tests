@@ -1,3 +1,5 @@
+import sim
+
 fn found(pattern: Str, line: Str) -> List<Text> {
   parsed = Pattern.read(pattern) else panic("the pattern is valid")
   parsed.items_in(line, stamps.Stripper.new()).map(item => "{item.kind} {item.name}")
@@ -113,6 +115,28 @@ test "scores are matched as items are, but nothing is stripped from them" {
   expect scored(`Score:{score}`, "no Score:   10  Moves: 31") == ["score 10"]
   expect scored(`{score} points`, each("12.345 points", "12: points")) == ["score 12"]
   expect scored(`{score} points`, "[9] 12 points").is_empty()
+}
+
+type Value = Int where -999_999_999_999_999_999 <= it <= 999_999_999_999_999_999
+
+test "any score is read back as it was printed, if the pattern's last text follows it" (
+  value: Value,
+  has_commas: Bool,
+) {
+  before = sim.one_of(["Score:", "Score: ", ""])
+  after = sim.one_of([",", ", ", " ", "  ", "\t", "-", "0", "1", "9", ",0", ".", " points"])
+  padding = sim.one_of(["", " ", "   ", " \t"])
+  between = sim.one_of(["", "/35", "pts"])
+  pattern = "{before}\{score}{after}"
+  printed = before + padding + if has_commas { value.with_commas() } else { "{value}" }
+
+  // A digit straight after the number would be part of it.
+  line = printed + (if between == "" and after[0].is_digit() { "/" } else { between }) + after
+  expect scored(pattern, line.trim_end()) == ["score {value}"]
+  expect scored(pattern, "{line} {line}".trim_end()) == ["score {value}", "score {value}"]
+
+  // White space after the braces also matches the end of a line.
+  expect scored(pattern, "{printed}!").is_empty() == not after.is_blank()
 }
 
 test "an item is new only once, and kinds are kept apart" {
