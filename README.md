@@ -63,6 +63,9 @@ be repeated. It doesn't replace the default `PROGRESS:` pattern.
 - The score is the whole number that begins the text in the braces, with nothing stripped: an optional
   `-`, then digits. A comma with exactly three digits carries it on. So `1,200` is 1200, and `010`,
   `10.5` and `10  Moves: 31` are all 10. With no such number, or over 18 digits, there's no score.
+- The pattern's text after the braces has to come after that number, anywhere later in the line. So
+  `'Score: {score},'` reads `Score: 1,200, Moves: 3` as 1200, and finds no score in `Score: 1,200`.
+  White space before the number doesn't count as that text either.
 - A line's scores are taken after its items, in the order of the options and then from left to right.
   The report names the last that was progress.
 - It doesn't change how lines are compared. If the score changes with every move, keep it from hiding

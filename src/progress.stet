@@ -49,39 +49,55 @@ fn cut_at_hole(text: Str) -> (Str, Str, Str)? {
 // new on every turn.
 pub fn Pattern.items_in(self, line: Str, stripper: stamps.Stripper) -> List<Item> {
   var items = List<Item>()
-  @each_match(line, found => {
-    name = stripper.strip_name(found, starts_line: @before.is_empty())
-    if not name.is_empty() { items.push(Item { kind: @kind, name }) }
-  })
+  @each_match(
+    line,
+    _ => 0,
+    found => {
+      name = stripper.strip_name(found, starts_line: @before.is_empty())
+      if not name.is_empty() { items.push(Item { kind: @kind, name }) }
+    },
+  )
 
   items
 }
 
 // Returns every score that `line` gives. Nothing is stripped, since a score may look like a stamp.
+// A hole can't end inside its number, or in the white space before that.
 pub fn Pattern.scores_in(self, line: Str) -> List<Score> {
-  var given = List<Score>()
-  @each_match(line, found => {
-    if scores.leading_number(found) is some(value) { given.push(Score { kind: @kind, value }) }
-  })
+  var given = List<Score>(), unseen_size = Size.largest()
+  @each_match(
+    line,
+    rest => {
+      // Each space in a row may begin a hole, so the row is only passed over once.
+      unpadded = rest.last_bytes(unseen_size).trim_start()
+      unseen_size = unpadded.size
+      if scores.number_size(unpadded) is some(size) { rest.size - unpadded.size + size } else { 0 }
+    },
+    found => {
+      if scores.leading_number(found) is some(value) { given.push(Score { kind: @kind, value }) }
+    },
+  )
 
   given
 }
 
-// Passes on the text in the hole of each match, from left to right.
-inline fn Pattern.each_match(self, line: Str, handle: fn(Str)) {
+// Passes on the text in the hole of each match, from left to right. Given the line from a hole's
+// start, `least_size` says how much of it the hole takes before `after` can end it.
+inline fn Pattern.each_match(self, line: Str, least_size: fn(Str) -> Size, handle: fn(Str)) {
   // A line has lost any white space at its end, which the pattern may ask for.
   padded = line + @after[@after.trim_end().size..]
   var rest = padded[..]
-  while @first_match(rest) is some((found, after)) {
+  while @first_match(rest, least_size) is some((found, after)) {
     handle(found)
     rest = after
   }
 }
 
 // Returns the text in the hole, and what follows the match.
-fn Pattern.first_match(self, text: Str) -> (Str, Str)? {
+fn Pattern.first_match(self, text: Str, least_size: fn(Str) -> Size) -> (Str, Str)? {
   rest = try @after_opening(text)
-  end = if @after.is_empty() { rest.size } else { try rest.find_bytes(@after) }
+  least = least_size(rest)
+  end = if @after.is_empty() { rest.size } else { least + try rest[least..].find_bytes(@after) }
   (rest[..end].trim(), rest[end + @after.size..])
 }
 

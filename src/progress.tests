@@ -117,6 +117,19 @@ test "scores are matched as items are, but nothing is stripped from them" {
   expect scored(`{score} points`, "[9] 12 points").is_empty()
 }
 
+test "a number that's too long isn't cut short, and a hole with no number ends as an item's does" {
+  expect scored(`gold={gold},`, "gold=1{",000".repeat(6)}, gold=7,") == ["gold 7"]
+  expect scored(`gold={gold} `, "gold= gold=7") == ["gold 7"]
+}
+
+test "an item's name still ends at the first match of the text after the braces" {
+  expect found(`Score: {score},`, "Score: 1,200, Moves: 3") == ["score 1"]
+  expect found(`Score: {score} `, "Score:   10  Moves: 3").is_empty()
+}
+
+// A search that went over the padding again from each of its spaces would run out of time.
+expect scored(`{score} `, " ".repeat(400_000) + "gold 7") == ["score 7"]
+
 type Value = Int where -999_999_999_999_999_999 <= it <= 999_999_999_999_999_999
 
 test "any score is read back as it was printed, if the pattern's last text follows it" (

@@ -7,14 +7,20 @@ const digits = ascii_set("0123456789")
 // A number that the game keeps, such as the score 1200 or the gold 3.
 pub data Score { kind: Text, value: Int }
 
-// Returns the whole number that `text` begins with, which may have commas between its thousands.
-pub fn leading_number(text: Str) -> Int? {
-  unsigned = text.trim_prefix("-")
-  var end = unsigned.skip(0, digits)
-  if end == 0 { return none }
-  while unsigned.get(end) == ',' and unsigned.skip(end + 1, digits) == end + 4 { end += 4 }
+// Returns the size of the whole number that `text` begins with, which may have commas between its
+// thousands.
+pub fn number_size(text: Str) -> Size? {
+  start = if text.starts_with("-") { 1 } else { 0 }
+  var end = text.skip(start, digits)
+  if end == start { return none }
+  while text.get(end) == ',' and text.skip(end + 1, digits) == end + 4 { end += 4 }
+  end
+}
 
-  written = unsigned[..end].replace(",", "")
+// Returns the whole number that `text` begins with, unless it has too many digits.
+pub fn leading_number(text: Str) -> Int? {
+  size = try number_size(text)
+  written = text[..size].trim_prefix("-").replace(",", "")
   if written.size > most_digits { return none }
   magnitude = written.parse_digits(10) else panic("18 digits fit in an Int")
   if text.starts_with("-") { -magnitude } else { magnitude }
