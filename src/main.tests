@@ -316,6 +316,48 @@ test "a word that ends in 'no' denies nothing, and --progress matches anywhere" 
   })
 }
 
+test "with --strip numbers, signs don't hide a loop" {
+  rooms = words("Hall Cave")
+  rewards = words("-0.31 0.12 0.40 -0.07 +0.05 -1")
+  lines = List.filled_by(6, at => "{rooms[at % 2]} reward={rewards[at]}")
+  with_bot(Script {}, () => {
+    result = replayed("--strip numbers", lines)
+    expect result.exit_code == 124
+    expect result.stderr.contains("""
+      exact loop of 2 lines, repeated 3 times (lines 1 to 6)
+      It never declared any progress.
+
+      How it got there:
+             1  (the repetition begins)
+
+      The loop:
+                Hall reward=<n>
+                Cave reward=<n>
+      """)
+  })
+}
+
+test "a hyphen after a letter isn't a sign" {
+  output = "-1 wing A-1\n2 wing A2\n3 wing A-3\n-4 wing A4\n+5 wing A-5\n6 wing A6"
+  with_bot(Script {}, () => {
+    result = replayed("--strip numbers", [output])
+    expect result.exit_code == 124
+    expect result.stderr.contains("exact loop of 2 lines, repeated 3 times (lines 1 to 6)")
+  })
+}
+
+test "items and states keep their signs" {
+  output = "PROGRESS: floor 1\nPROGRESS: floor -1" + "\nx=1 Hall\nx=-1 Hall".repeat(3)
+  with_bot(Script {}, () => {
+    result = replayed(`--strip numbers --state 'x={x} '`, [output])
+    expect result.exit_code == 124
+    expect result.stderr.contains("""
+      exact loop of 2 lines, repeated 3 times (lines 3 to 8)
+      Its last new progress was item "floor -1", at line 2.
+      """)
+  })
+}
+
 test "ignored lines don't hide a loop" {
   output = "Hall\nAttic\nstats: 1 nodes\nHall\n\nstats: 2 nodes\nAttic\nHall\nAttic"
   with_bot(Script {}, () => {
