@@ -1,3 +1,4 @@
+import sim
 import unicode
 
 fn strip(line: Str) -> Text { Stripper.new().strip_line(line) }
@@ -148,4 +149,36 @@ test "whatever the line, the word after it stays" (pieces: List<Piece>, level: L
   stripped = Stripper.new(level, ["µ"]).strip_line(line)
   expect stripped.ends_with(" Hall")
   if level == :numbers { expect stripped.find_in(digits) is none }
+}
+
+table Sign | text: Str {
+  unsigned | ""
+  minus    | "-"
+  plus     | "+"
+}
+
+test "when numbers are stripped, no values show in a line, of whatever sign" (
+  values: List<(Sign, u16)>,
+) {
+  var line: Text = sim.one_of(["", "Hall ", "reward=", "turn ", "[", "灯：", "20:33:09 ", "A-"])
+  var zeros = copy line
+  for (sign, magnitude) in values {
+    after = sim.one_of(["", ".31", ".345", ",200", "ms", "%"])
+      + sim.one_of([" ", "   ", "\t", ", ", ";", "|", " x=", "→", " - "])
+    line += "{sign.text}{magnitude}{after}"
+    zeros += "0{after}"
+  }
+
+  expect Stripper.new(:numbers).strip_line(line) == Stripper.new(:numbers).strip_line(zeros)
+}
+
+test "a sign is kept after a letter or a digit, or apart from its number" {
+  sign = each("-", "+")
+  line = each("A_1", "é_1", "灯_1", "3_4", "５_4", "12ms_4", "1e_5", "x _ 4").replace("_", sign)
+  expect Stripper.new(:numbers).strip_line(line).contains(sign)
+}
+
+test "the other levels keep every sign" {
+  line = each("turn -4", "took -12ms", "-12.345 Hall", "reward=-0.31")
+  expect Stripper.new(each(Level.times, :counters)).strip_line(line).contains("-")
 }
