@@ -53,6 +53,8 @@ None.
   other letter is a word, so `step 5 of 10` and `round 2b` lose theirs, as does `(round 2)`.
 - `--strip numbers` doesn't apply to items or to `--state` values, and with `--strip times` they all
   keep their counters.
+- With `--strip numbers`, a sign also goes with a time, as in `-12ms`, and stays after a letter or a digit
+  of any script. A number begins with a digit, so `-.5` keeps its sign.
 - White space before a score is passed over, as it is before an item's name. `+5` is no score.
   Leading zeros count toward a score's 18 digits, and its sign and commas don't.
 - `--score` patterns with the same word in braces follow one score. An item of that kind is separate.

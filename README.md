@@ -77,7 +77,7 @@ be repeated. It doesn't replace the default `PROGRESS:` pattern.
 |-|-|
 | `times` | `2027-01-07`, `20:33:09`, `8:33 pm`, `12ms`, and at the start of a line `20:33`, `12.345` or Unix time |
 | `counters` (the default) | those, a number after a word such as turn, move, step, tick or a `--counter WORD`, and at the start of a line `[42]`, `#42` or `42:` |
-| `numbers` | every number, even the one in `Room 12` |
+| `numbers` | every number, even the one in `Room 12`, with its sign. A `-` or `+` straight after a letter or a digit stays, as in `A-1` or `3-4`. |
 
 **Saving.** The bot is sent the line `save`, or each `--save-line TEXT`, and its standard input is
 kept for that alone. With `--save-signal usr1` it gets that signal instead, and reads your standard

@@ -71,6 +71,7 @@ fn Stripper.strip(self, text: Str, level: Level, starts_line: Bool) -> Text {
     is_leading = is_leading and rest.skip(0, leading_punctuation) == at
     stripped.add(rest[..at])
     rest = rest[at..]
+    if level is :numbers and ends_with_sign(text[..text.size - rest.size]) { _ = stripped.pop() }
     if @stamp(stripped, rest, level, is_leading) is some((mark, size)) {
       rest = rest[size..].trim_start()
       add_mark(edit stripped, mark, rest)
@@ -214,6 +215,13 @@ fn has_shape(text: Str, shape: Str) -> Bool {
   }
 
   true
+}
+
+// After a letter or a digit, as in `A-1` or `3-4`, a `-` or `+` isn't the next number's sign.
+fn ends_with_sign(text: Str) -> Bool {
+  before = text.strip_suffix("-") else text.strip_suffix("+") else return false
+  last = before.last_bytes(4).chars.last() else return true
+  not unicode.is_letter(last) and not unicode.is_digit(last)
 }
 
 // Only letters that have a case count, since scripts such as Chinese put no spaces between words.
