@@ -514,6 +514,23 @@ test "the way in outlasts any number of skipped lines" {
   })
 }
 
+test "a way in that's shorter than --context starts at the first line" {
+  exploring = List.filled_by(5, at => "Room {at + 1}\nNothing here.").join("\n")
+  with_bot(Script {}, () => {
+    result = replayed("--context 50000", [exploring, "Room 6" + "\nHall\nCave".repeat(3)])
+    expect result.exit_code == 124
+    expect result.stderr.contains("""
+      (lines 12 to 17)
+      It never declared any progress.
+
+      How it got there:
+             1  Room 1
+             2  Nothing here.
+             3  Room 2
+      """)
+  })
+}
+
 const scoring = `--score 'Score: {score}'`
 const by_room = `--state 'room={room} '`
 
