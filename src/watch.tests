@@ -1,4 +1,5 @@
 import random
+import sim
 import ./monitor { Monitor }
 import ./progress { Pattern }
 import ./reading { Reader }
@@ -260,5 +261,20 @@ test "ignored scores that don't beat the first get the verdict that silence woul
     quiet = noisy.replace("4", " ").replace("5", " ")
     rules = random_rules(edit rng)
     expect judge("5{noisy}", rules).cut(',').0 == judge("5{quiet}", rules).cut(',').0
+  }
+}
+
+// Bytes stand in for time, which is only simulated here.
+test "until there's a verdict, no walk takes more work for a larger context" {
+  alphabet = each("aaabbbccdKL", "aaabbbccdKL iiImmnN", "abmmmnnN i", "ab")
+  var rng = random.new(4)
+  for _ in 0..10 {
+    letters = List.filled_by(30, _ => random_walk(edit rng, alphabet)).join("")
+    rules = Rules { ..random_rules(edit rng), patience: 24h }
+    costs = [2, 50, 500, 50_000].map(context => sim.bytes_allocated(() => {
+      expect judge(letters, Rules { ..rules, context }) == "no verdict"
+    }))
+
+    expect costs.all(cost => cost < costs[0] * 3 / 2)
   }
 }
