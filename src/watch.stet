@@ -2,7 +2,7 @@
 // line, so neither silence nor a skipped line can cause one.
 import ./cycles
 import ./journal { Journal, Observation, compared }
-import ./transcript { Entry }
+import ./transcript { Mark }
 import ./verdicts { Finding, Rules, Verdict, Wandering, familiar_run, since_progress }
 
 pub type Watch { pub readonly rules: Rules, past: Journal, stretch: Stretch }
@@ -31,7 +31,7 @@ type Stretch {
 type Streak { suspect: Suspect, wandering: Wandering = Wandering { line_count: 0, visits: Map() } }
 
 // Some repetition that's under way. It's overdue once it has printed all that it's allowed to.
-type Suspect { entry: Entry, overdue_since: MonotonicTime? = none }
+type Suspect { start: Mark, overdue_since: MonotonicTime? = none }
 
 // Whether `suspects` has the right one for any loop of `period` lines that the log ends in.
 spec fn follows(
@@ -62,7 +62,7 @@ spec fn Suspect.began_at(
   allowance: Int,
   context: Int,
 ) -> Bool {
-  transcript.is_way_in(@entry, log, first, context)
+  transcript.is_mark_of(@start, log, first, context)
     and @overdue_since == verdicts.used_up_at(log, first, allowance)
 }
 
@@ -121,11 +121,11 @@ pub fn Watch.observe(edit self, seen: Observation) -> Verdict? {
 
   loops = @stretch.tracker.completed_loops()
   follow_loops(edit @stretch.suspects, loops, seen.time, @past, @rules)
-  (finding, entry) = try (@outlasting_loop(loops, seen.time) else @outlasting_streak(seen.time))
-  skipped_count = @past.transcript.skipped_count - entry.skipped_before
+  (finding, start) = try (@outlasting_loop(loops, seen.time) else @outlasting_streak(seen.time))
+  skipped_count = @past.transcript.skipped_count - start.skipped_before
   Verdict {
     finding,
-    entry,
+    entry: start.entry(),
     line_number: seen.line.number,
     skipped_count,
     last_gain: @past.last_gain,
@@ -198,7 +198,7 @@ fn follow_loop(
   proof cycles.loop_goes_on(since_progress(earlier), states[states.size - 1], period)
   prove found.laps >= 2
   if found.laps == 2 {
-    suspects[period] = Suspect { entry: past.transcript.entry_of_last(2 * period) }
+    suspects[period] = Suspect { start: past.transcript.mark_of_last(2 * period) }
   }
 
   if found.laps == rules.repeats {
@@ -231,14 +231,14 @@ proof fn mid_lap_needs_no_change(
 spec fn before_last(log: [Observation]) -> [Observation] { log[..max(log.size - 1, 0)] }
 
 // Returns the shortest of the loops that has outlasted its allowance.
-fn Watch.outlasting_loop(self, loops: [cycles.Loop], now: MonotonicTime) -> (Finding, Entry)? {
+fn Watch.outlasting_loop(self, loops: [cycles.Loop], now: MonotonicTime) -> (Finding, Mark)? {
   proved require cycles.are_completed(loops, since_progress(@log()), @rules.longest_loop)
   proved require @log().last() is some(seen) and seen.time == now
-  claim if result is some((finding, entry)) {
+  claim if result is some((finding, start)) {
     finding is :exact(found)
       and verdicts.is_true_loop(found, @log(), @rules)
-      and transcript.is_way_in(
-        entry,
+      and transcript.is_mark_of(
+        start,
         @log(),
         compared(@log()).size - found.laps * found.cycle.size,
         @rules.context,
@@ -263,7 +263,7 @@ fn Watch.outlasting_loop(self, loops: [cycles.Loop], now: MonotonicTime) -> (Fin
       == verdicts.is_loop_due(@log(), @rules, found.cycle.size)
     if suspect.is_out_of_time(now, @rules.patience) {
       prove found.laps >= @rules.repeats
-      return (:exact(found), suspect.entry)
+      return (:exact(found), suspect.start)
     }
   }
 
@@ -286,14 +286,14 @@ fn extend_streak(
   claim is_streak_of(latest, past.log, rules)
 
   var streak = latest.take()
-    else Streak { suspect: Suspect { entry: past.transcript.entry_of_last(1) } }
+    else Streak { suspect: Suspect { start: past.transcript.mark_of_last(1) } }
   streak.wandering.line_count += 1
   streak.wandering.visits.increment(state)
   if streak.wandering.line_count == rules.wander { streak.suspect.overdue_since = now }
   latest = streak
 }
 
-fn Watch.outlasting_streak(self, now: MonotonicTime) -> (Finding, Entry)? {
+fn Watch.outlasting_streak(self, now: MonotonicTime) -> (Finding, Mark)? {
   streak = try @stretch.streak
   if not streak.suspect.is_out_of_time(now, @rules.patience) { return none }
 
@@ -301,7 +301,7 @@ fn Watch.outlasting_streak(self, now: MonotonicTime) -> (Finding, Entry)? {
   // wouldn't do here: output that never settles into one loop can end with two laps at every line,
   // and would never be stopped. With three, it can't, as `wandering_gets_a_verdict` proves.
   if @stretch.tracker.has_laps(3) { return none }
-  (:wandering(streak.wandering), streak.suspect.entry)
+  (:wandering(streak.wandering), streak.suspect.start)
 }
 
 fn Suspect.is_out_of_time(self, now: MonotonicTime, patience: Duration) -> Bool {
