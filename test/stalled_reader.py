@@ -1,9 +1,9 @@
 #!/usr/bin/env python3
 # From the request to save until the bot has ended, the reader has no say in what happens to the bot,
 # up to 32 MiB. Most of these read nothing until the bot is gone.
-import concurrent.futures, itertools, os, pty, random, select, signal, socket, subprocess, sys, tempfile, time, tty
+import itertools, os, random, select, signal, subprocess, tempfile, time
+from readers import MIB, eventually, read_all, run_cases, socket_pair, terminal
 
-MIB = 1 << 20
 CONFIRMED = "The bot was asked to save, and confirmed that it had."
 UNCONFIRMED = "The bot was asked to save, but DID NOT CONFIRM it."
 UNCHECKED = "The bot was asked to save. To check that it does, use --saved."
@@ -31,20 +31,6 @@ signal.sigwait({signal.SIGTERM})
 print_file("ending")
 open("ended", "w").close()
 """
-
-def terminal():
-    near_end, far_end = pty.openpty()
-    tty.setraw(far_end)
-    return near_end, far_end
-
-def socket_pair():
-    return [end.detach() for end in socket.socketpair()]
-
-def eventually(test):
-    deadline = time.monotonic() + 60
-    while not test():
-        assert time.monotonic() < deadline, "it never became true"
-        time.sleep(0.02)
 
 class Run:
     def __init__(self, options, saving_bytes, ending_bytes=0, channel=os.pipe, errors=None):
@@ -78,18 +64,9 @@ class Run:
         pid = self.has("pid") and open(f"{self.folder}/pid").read().strip()
         return pid and not os.path.exists(f"/proc/{pid}")
 
-    def read_all(self):
-        chunks = []
-        try:
-            while chunk := os.read(self.reader, MIB):
-                chunks.append(chunk)
-        except OSError:  # A terminal ends this way.
-            pass
-        return b"".join(chunks)
-
     # Returns the bot's output, and the last line of the report that has to follow it.
     def finish(self):
-        output, report = self.read_all().rsplit(b"\ncircles: exact loop of 1 line", 1)
+        output, report = read_all(self.reader).rsplit(b"\ncircles: exact loop of 1 line", 1)
         assert self.circles.wait() == 124
         return output, report.decode().splitlines()[-1]
 
@@ -130,7 +107,7 @@ def is_signaled(moment, pause, is_lost):
         assert run.circles.wait() == -signal.SIGTERM and run.has("ended") and run.is_bot_gone()
         errors = run.circles.stderr.read().decode()
         assert STOPPED in errors and ("output was lost" in errors) == is_lost, errors
-        output += run.read_all()
+        output += read_all(run.reader)
         assert run.whole_output.startswith(output) and (output != run.whole_output) == is_lost
 
 def saves_though_reader_leaves(moment, saving_bytes):
@@ -166,9 +143,4 @@ cases = [
     for pause, is_lost in [(0.001, False), (0.5, True), (60, True)]
 ]
 
-with concurrent.futures.ThreadPoolExecutor(len(cases)) as pool:
-    failures = [future.exception() for future in [pool.submit(*case) for case in cases]]
-for case, failure in zip(cases, failures):
-    if failure:
-        print([getattr(part, "__name__", part) for part in case], repr(failure))
-sys.exit(any(failures))
+run_cases(cases)
