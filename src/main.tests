@@ -237,6 +237,32 @@ test "patience runs on through a silence, and a regained item doesn't restart it
   with_bot(Script { steps }, () => { expect headline("") == expected })
 }
 
+type Seconds = Int where 0 <= it <= 40
+type Stretches = List<(Seconds, Seconds)> where it.size <= 3
+
+test "silence uses up patience in full, and each suspension about a second of it" (
+  stretches: Stretches,
+  has_enough: Bool,
+) {
+  // In each stretch, circles is suspended and then runs for at least a second.
+  length = 2 + stretches.sum(((suspended, running)) => suspended + running + 1)
+  counted = 2 + stretches.sum(((suspended, running)) => min(suspended, 1) + running + 1)
+  patience = if has_enough { counted + 1 } else { counted - 1 }
+  steps: List<ScriptStep> = [:stdout("Hall\nHall\n"), :sleep(1s * length), :stdout("Hall\n")]
+  with_bot(Script { steps }, () => {
+    process = start_command("--repeats 2 --patience {patience}s bot")
+    scenarios.wait(1s)
+    for (suspended, running) in stretches {
+      process.signal(:stop)
+      scenarios.wait(1s * suspended)
+      process.signal(:cont)
+      scenarios.wait(1s * (running + 1))
+    }
+
+    expect process.wait_for_exit(1m) == if has_enough { 0 } else { 124 }
+  })
+}
+
 test "--progress replaces the default pattern, and may be given twice" {
   with_bot(playing(List.filled_by(60, at => "PROGRESS: gem {at}")), () => {
     expect headline("--strip numbers") == "no report"
