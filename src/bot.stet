@@ -1,6 +1,5 @@
 // Runs the bot, passes on what it prints, and stops it.
 import exec
-import io
 import net
 import tasks
 import ./leader
@@ -15,7 +14,6 @@ const most_backlog_bytes = 1 << 20
 pub type Bot {
   child: exec.Child,  // Its leader, which exits as it does.
   output: net.ConnId,
-  pub readonly lost_output: io.Error? = none,  // Why its output is no longer passed on.
   pub readonly was_held_up: Bool = false,  // Whether a full spool has kept it from being read.
   pub readonly left_processes: Bool = false,  // Whether any outlived it, and had to be killed.
   pub readonly printed: ProofOnly<List<u8>> = proof_only([]),  // All that has been read of it.
@@ -64,7 +62,7 @@ pub fn Bot.relay(edit self, deadline: MonotonicTime = MonotonicTime.distant_futu
   :ok(_) =
     tasks.limit_waits(time_left, () => Net.read(@output, edit chunk, chunk_bytes)) else return none
   @printed = proof_only(@printed + chunk)
-  @pass_on(chunk)
+  spool.write(chunk)
   chunk
 }
 
@@ -76,21 +74,6 @@ pub fn Bot.read_backlog(edit self) -> List<u8> {
     and count > 0 {}
   @printed = proof_only(@printed + backlog)
   backlog
-}
-
-// Copies the bot's output to standard output. Outside `spooling`, that waits for the reader.
-pub fn Bot.pass_on(edit self, chunk: [u8]) {
-  if @lost_output is none {
-    spool.write(chunk) catch e { @lost_output = e }
-  }
-}
-
-// Runs `work`, in which the reader can't hold the bot up until the spool is full. Then it waits for
-// the reader, but only until `time_after_signal` has passed since a signal.
-pub fn Bot.spooling<R>(edit self, time_after_signal: Duration, work: fn(edit Bot) -> R) -> R {
-  (result, failure) = spool.open_during(time_after_signal, () => work(edit self))
-  if failure is not none { @lost_output = failure }
-  result
 }
 
 // Relays its output until the bot and its descendants have ended, and returns its exit code as a
@@ -141,7 +124,7 @@ pub fn Bot.stop(edit self, grace: Duration) -> Ending {
     ending = @terminate(grace)
 
     // Its last words may still be in the terminal.
-    @pass_on(@read_backlog())
+    spool.write(@read_backlog())
     ending
   })
 }

@@ -8,6 +8,7 @@ import ./monitor { Monitor }
 import ./options { Options }
 import ./report
 import ./saving
+import ./spool
 import ./verdicts { Verdict }
 
 const wandering_code: u8 = 123
@@ -47,7 +48,7 @@ fn run(options: Options) -> u8 {
     none => see_out(edit running, options.grace)
   }
 
-  if running.lost_output is some(e) { report_lost_output(e) } else { exit_code }
+  if spool.failure() is some(e) { report_lost_output(e) } else { exit_code }
 }
 
 // Returns none if the bot's output ends or can't be passed on, or a signal arrives.
@@ -59,9 +60,9 @@ fn await_verdict(edit running: Bot, edit monitor: Monitor) -> Verdict? {
   claim before Monitor.feed(_, _, now) { last Clock.monotonic returned now }
 
   // It keeps watching for as long as there's output to pass on.
-  claim result is not none or running.lost_output is not none or last Bot.relay returned none
+  claim result is not none or last spool.failure returned some(_) or last Bot.relay returned none
 
-  while running.lost_output is none and running.relay() is some(chunk) {
+  while spool.failure() is none and running.relay() is some(chunk) {
     if monitor.feed(chunk, Clock.monotonic()) is some(verdict) { return verdict }
   }
 
@@ -73,16 +74,15 @@ fn intervene(edit running: Bot, verdict: Verdict, plan: saving.Plan, grace: Dura
   claim Bot.stop called
   claim any io.print_error(text) returned _ { text.contains(report.describe(verdict)) }
 
-  // After a signal, the wait for the reader has to leave a second for the report.
-  last_line = running.spooling(grace + cleanup_time - 1s, (edit spooled) => {
-    outcome = saving.ask(edit spooled, plan)
-    blames_reader = spooled.was_held_up and outcome is not :confirmed
-    ending = spooled.stop(grace)
-    excuse = if blames_reader { " A slow reader held it up." } else { "" }
-    "{outcome.description()} {ending.description}{excuse}"
-  })
+  spool.open()
+  outcome = saving.ask(edit running, plan)
+  blames_reader = running.was_held_up and outcome is not :confirmed
+  ending = running.stop(grace)
+  excuse = if blames_reader { " A slow reader held it up." } else { "" }
+  last_line = "{outcome.description()} {ending.description}{excuse}"
 
   // These come last, so that none of the bot's output scrolls them away.
+  spool.flush()
   report_leftovers(running)
   io.print_error("\n{report.describe(verdict)}\n{last_line}")
   match verdict.finding {
@@ -93,7 +93,7 @@ fn intervene(edit running: Bot, verdict: Verdict, plan: saving.Plan, grace: Dura
 
 // Returns the bot's own exit code, unless lost output or a signal means that it has to be stopped.
 fn see_out(edit running: Bot, grace: Duration) -> u8 {
-  own_code = if running.lost_output is none { running.wait_for_exit() } else { none }
+  own_code = if spool.failure() is none { running.wait_for_exit() } else { none }
   if own_code is none { _ = running.stop(grace) }
   report_leftovers(running)
   own_code else failure_code
@@ -131,8 +131,12 @@ fn main() -> u8 {
   options = cli.read<Options>("circles") catch e { return cli.report(e) }
   if leader.is_this_process() { return lead(options) }
 
-  (exit_code, received) =
-    sockets.until_signal([:int, :term, :hup], options.grace + cleanup_time, () => run(options))
+  time_after_signal = options.grace + cleanup_time
+  (exit_code, received) = sockets.until_signal([:int, :term, :hup], time_after_signal, () => {
+    // The wait for the reader has to leave a second for the report.
+    spool.write_during(time_after_signal - 1s, () => run(options))
+  })
+
   if received is some(signal) { Signals.exit_with_signal(signal) }
   exit_code
 }

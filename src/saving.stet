@@ -1,6 +1,7 @@
 // Asks the bot for a saved game, and gives it time to make one.
 import ./bot { Bot }
 import ./lines
+import ./spool
 
 // How the bot is asked: by lines on its standard input, or by a signal.
 pub type Request = lines(List<Text>) | signal
@@ -21,7 +22,7 @@ pub fn ask(edit running: Bot, plan: Plan) -> Outcome {
     :signal => running.signal_to_save()
   }
 
-  running.pass_on(backlog)
+  spool.write(backlog)
   if not is_delivered { return :undelivered }
   if plan.confirmation is some(text) and await_text(edit running, text, deadline) {
     return :confirmed
@@ -40,7 +41,7 @@ fn await_text(edit running: Bot, text: Str, deadline: MonotonicTime) -> Bool {
 
   // If the spool was full at the deadline, it may be waiting in the terminal.
   backlog = running.read_backlog()
-  running.pass_on(backlog)
+  spool.write(backlog)
   completes(edit splitter, backlog, text)
 }
 

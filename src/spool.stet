@@ -1,5 +1,8 @@
-// Writes to standard output. While the *spool* is open, output waits in it for a slow reader, and
-// another task writes it out.
+// Writes to standard output. Output waits in the *spool*, and another task writes it out. Until
+// the spool is opened, it holds just one chunk at a time, so the reader sets the pace.
+//
+// Only a signal may interrupt a write. The runtime takes one that's cut in two for lost output,
+// even if the rest follows, and turns the exit code 0 into 101.
 import io
 import tasks
 
@@ -17,12 +20,11 @@ const changed = tasks.Notify.new()
 shared port Spool = Waiting { enter, stage, size, add, first_piece, remove }
 default Spool = Waiting {}
 
-// `broken` means that it was open when a write failed.
-type Stage = closed | open | broken
+type Stage = closed | open | broken(io.Error) | ended
 
 type Waiting { pieces: Deque<List<u8>> = Deque(), byte_count: Size = 0, current: Stage = :closed }
 
-fn Waiting.enter(edit self, stage: Stage) {
+fn Waiting.enter(edit self, take stage: Stage) {
   @current = stage
   changed.wake_all()
 }
@@ -55,16 +57,28 @@ fn Waiting.remove(edit self, count: Size) {
 
 // Unless the spool is open, this takes as long as the reader does.
 pub fn write(chunk: [u8]) {
-  match Spool.stage() {
-    :closed => {
-      written = write_some(chunk)
-      if written < chunk.size {
-        tasks.uncanceled(longest_stall, () => io.write_stdout(chunk[written..]))
-      }
-    }
-    :open => Spool.add(chunk)
-    :broken => {}
-  }
+  if failure() is none { Spool.add(chunk) }
+  wait_for_writer(() => Spool.stage() is :open)
+}
+
+// From now on, the reader can't hold anything up until the spool is full.
+pub fn open() {
+  if Spool.stage() is :closed { Spool.enter(:open) }
+}
+
+// Waits until the reader has taken everything, or output is lost.
+pub fn flush() { wait_for_writer(() => false) }
+
+// A signal doesn't end this wait, since `drain` then limits it.
+fn wait_for_writer(may_leave: nonblocking fn() -> Bool) {
+  _ = tasks.uncanceled(forever, () => {
+    changed.wait_until(forever, () => Spool.size() == 0 or failure() is not none or may_leave())
+  })
+}
+
+// Why output is no longer written, if it isn't.
+pub fn failure() -> io.Error? {
+  if Spool.stage() is :broken(e) { e } else { none }
 }
 
 pub fn is_full() -> Bool {
@@ -76,25 +90,19 @@ pub fn wait_for_room(deadline: MonotonicTime) -> Bool {
   changed.wait_until(deadline - Clock.monotonic(), () => not is_full())
 }
 
-// Runs `work` with the spool open, and waits until the reader has taken all of it. After a signal,
-// it has `time_after_signal` for that. Returns work's result, and the reason if output was lost.
-pub fn open_during<R>(time_after_signal: Duration, work: fn() -> R) -> (R, io.Error?) {
-  Spool.enter(:open)
+// Runs `work` beside the task that writes, and waits until the reader has taken everything. After a
+// signal, the reader has `time_after_signal` for that.
+pub fn write_during<R>(time_after_signal: Duration, work: fn() -> R) -> R {
   tasks.all(
     () => {
       result = work()
-      Spool.enter(:closed)
+      Spool.enter(:ended)
       result
     },
     () => {
-      drain(time_after_signal) catch e {
-        Spool.enter(:broken)
-        return some(e)
-      }
-
-      none
+      drain(time_after_signal) catch e { Spool.enter(:broken(e)) }
     },
-  )
+  ).0
 }
 
 fn drain(time_after_signal: Duration) {
@@ -104,10 +112,10 @@ fn drain(time_after_signal: Duration) {
   }
 }
 
-// Returns true once the spool is closed and empty. Returns false if the reader has taken nothing
+// Returns true once the spool has ended and is empty. Returns false if the reader has taken nothing
 // for `stall`, or the task is canceled.
 fn write_until_closed(stall: Duration) -> Bool {
-  while changed.wait_until(forever, () => Spool.size() > 0 or Spool.stage() is :closed) {
+  while changed.wait_until(forever, () => Spool.size() > 0 or Spool.stage() is :ended) {
     piece = Spool.first_piece() else return true
     written = tasks.limit_waits(stall, () => write_some(piece))
     if written == 0 { break }

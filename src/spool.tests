@@ -32,7 +32,8 @@ test "the work never waits for the reader, which gets it all in order" (
   sim.set_max_delay(0ms)
   with Stdout = SlowReader { pause: Duration.from_ms(pause), sip_bytes: 50_000 } {
     var printed = List<u8>()
-    (_, failure) = open_during(1s, () => {
+    lost = write_during(1s, () => {
+      open()
       for (size, delay) in chunks {
         chunk = List.filled_by(size.bytes, at => u8((printed.size + at) % 251))
         start = Clock.monotonic()
@@ -41,15 +42,19 @@ test "the work never waits for the reader, which gets it all in order" (
         printed.extend(chunk)
         _ = tasks.sleep(Duration.from_ms(delay))
       }
+
+      flush()
+      failure()
     })
 
-    expect failure is none and Stdout.taken == printed
+    expect lost is none and Stdout.taken == printed
   }
 }
 
 test "the spool is full at 32 MiB, until the reader takes some"
     with Stdout = SlowReader { pause: 1m, sip_bytes: 1 << 20 } {
-  _ = open_during(1s, () => {
+  write_during(1s, () => {
+    open()
     for _ in 1..32 { write(List.filled(1 << 20, u8(0))) }
     write(List.filled((1 << 20) - 1, u8(0)))
     expect not is_full()
