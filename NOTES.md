@@ -22,6 +22,9 @@ None.
     a verdict no more than silence would. A kind's first score is new, though it isn't progress.
 11. No verdict comes with a skipped line, and a night of them doesn't make memory grow.
 12. A score has to beat its best so far to buy my bot time. One that falls or stays the same never does.
+13. One pause, however long, costs my bot only about a second of patience, and a bot that keeps
+    circling is still stopped. A pause is a stretch in which `circles` is suspended, or waits for a
+    reader that takes nothing.
 
 ## Other rules that a user would notice
 - The bot's output and errors go to one terminal, so that it prints each line at once. Both come

@@ -42,6 +42,10 @@ still at it after that. A longer loop counts as wandering, so if you raise `--lo
 `--wander` well over twice as large. All of these count only the lines that are
 [compared](#which-lines-matter), which by default is every one that isn't blank.
 
+A **pause** is a stretch in which `circles` is suspended, or waits for a reader that takes nothing.
+Only about the first second of each counts toward `--patience`. The bot's own silence counts in full,
+and so does waiting for a slow but steady reader.
+
 Otherwise the exit code is the bot's own, or 2 for a wrong option, 125 if output was lost, 126 or
 127 if the bot can't be started, and 141 if the reader of the output went away.
 

@@ -2,6 +2,7 @@
 import cli
 import io
 import sockets
+import tasks
 import ./bot { Bot }
 import ./leader
 import ./monitor { Monitor }
@@ -9,6 +10,7 @@ import ./options { Options }
 import ./report
 import ./saving
 import ./spool
+import ./stopwatch
 import ./verdicts { Verdict }
 
 const wandering_code: u8 = 123
@@ -43,7 +45,11 @@ fn run(options: Options) -> u8 {
   }
 
   var monitor = options.monitor()
-  exit_code = match await_verdict(edit running, edit monitor) {
+  found = tasks.cancel_when(
+    () => await_verdict(edit running, edit monitor),
+    () => stopwatch.keep_ticking(),
+  )
+  exit_code = match found {
     some(verdict) => intervene(edit running, verdict, plan, options.grace)
     none => see_out(edit running, options.grace)
   }
@@ -57,13 +63,13 @@ fn await_verdict(edit running: Bot, edit monitor: Monitor) -> Verdict? {
 
   // The monitor gets all that the bot has printed, once and in order, with the time of each chunk.
   claim monitor.output() == running.printed
-  claim before Monitor.feed(_, _, now) { last Clock.monotonic returned now }
+  claim before Monitor.feed(_, _, now) { last stopwatch.tick returned now }
 
   // It keeps watching for as long as there's output to pass on.
   claim result is not none or last spool.failure returned some(_) or last Bot.relay returned none
 
   while spool.failure() is none and running.relay() is some(chunk) {
-    if monitor.feed(chunk, Clock.monotonic()) is some(verdict) { return verdict }
+    if monitor.feed(chunk, stopwatch.tick()) is some(verdict) { return verdict }
   }
 
   none

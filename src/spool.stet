@@ -5,11 +5,15 @@
 // even if the rest follows, and turns the exit code 0 into 101.
 import io
 import tasks
+import ./stopwatch
 
 // Once this much is waiting, the spool is full.
 const most_waiting_bytes = 32 << 20
 
 const piece_bytes = 65_536
+
+// A pipe makes room for this much at a time. In a larger write, a slow reader would seem to pause.
+const page_bytes = 4096
 
 // A signal cancels a write, so that a stalled reader can't keep this program from ending. A reader
 // that's still there gets this long to take more.
@@ -17,7 +21,7 @@ const longest_stall = 2s
 
 const changed = tasks.Notify.new()
 
-shared port Spool = Waiting { enter, stage, size, add, first_piece, remove }
+shared port Spool = Waiting { enter, stage, size, add, first_bytes, remove }
 default Spool = Waiting {}
 
 type Stage = closed | open | broken(io.Error) | ended
@@ -45,7 +49,10 @@ fn Waiting.add(edit self, chunk: [u8]) {
   changed.wake_all()
 }
 
-fn Waiting.first_piece(self) -> List<u8>? { copy @pieces.first() }
+fn Waiting.first_bytes(self, most: Size) -> List<u8>? {
+  piece = try @pieces.first()
+  copy piece.first_items(most)
+}
 
 // Removes the start of the first piece, once that has been written.
 fn Waiting.remove(edit self, count: Size) {
@@ -85,6 +92,9 @@ pub fn is_full() -> Bool {
   Spool.stage() is :open and Spool.size() >= most_waiting_bytes
 }
 
+// Whether the bot has to wait for the reader.
+pub fn is_holding_up() -> Bool { is_full() or Spool.stage() is :closed and Spool.size() > 0 }
+
 // Returns false if it's still full at the deadline, or the task is canceled.
 pub fn wait_for_room(deadline: MonotonicTime) -> Bool {
   changed.wait_until(deadline - Clock.monotonic(), () => not is_full())
@@ -106,20 +116,21 @@ pub fn write_during<R>(time_after_signal: Duration, work: fn() -> R) -> R {
 }
 
 fn drain(time_after_signal: Duration) {
-  if write_until_closed(forever) { return }
-  if not tasks.uncanceled(time_after_signal, () => write_until_closed(longest_stall)) {
+  if write_until_ended(forever, page_bytes) { return }
+  if not tasks.uncanceled(time_after_signal, () => write_until_ended(longest_stall, piece_bytes)) {
     fail io.error("standard output", :canceled)
   }
 }
 
 // Returns true once the spool has ended and is empty. Returns false if the reader has taken nothing
 // for `stall`, or the task is canceled.
-fn write_until_closed(stall: Duration) -> Bool {
+fn write_until_ended(stall: Duration, most_bytes: Size) -> Bool {
   while changed.wait_until(forever, () => Spool.size() > 0 or Spool.stage() is :ended) {
-    piece = Spool.first_piece() else return true
+    piece = Spool.first_bytes(most_bytes) else return true
     written = tasks.limit_waits(stall, () => write_some(piece))
     if written == 0 { break }
     Spool.remove(written)
+    stopwatch.tick()
   }
 
   false
