@@ -17,7 +17,7 @@ None.
    my `--state` pattern never matches.
 8. The wandering, the way in and the line numbers that I'm shown are the real ones.
 9. While under 32 MiB of output is waiting, how fast I read it never decides whether my bot gets to
-   save, and I lose none of it.
+   save or whether its leftover processes finish, and I lose none of it, even after the bot exits.
 10. Ignored lines that declare nothing new, however many and wherever they fall, bring on or put off
     a verdict no more than silence would. A kind's first score is new, though it isn't progress.
 11. No verdict comes with a skipped line, and a night of them doesn't make memory grow.
@@ -68,12 +68,16 @@ None.
 - SIGINT, SIGTERM, SIGHUP or lost output stops the bot in the usual way, but with no request to save.
   Under `nohup`, SIGHUP is ignored.
 - After such a signal, output is lost, with a message, if its reader is stalled for over 2 seconds.
-  So is any output since the request to save that's still unread `--grace` and 4 seconds after it.
-- Before the request to save, the bot waits for a slow reader, and so does the verdict.
+  So is any output that's still unread `--grace` and 4 seconds after it.
+- Until it's asked to save or exits, the bot waits for a slow reader, and so does the verdict.
+- Leftover processes' output is judged as the bot's is. If the request to save then can't be delivered,
+  they get SIGTERM at once. But if the reader is behind, they first get `--save-wait`, within their
+  `--grace`, since a quicker reader might have let the request come while the bot was there.
 - The bot counts as held up once 32 MiB is waiting, although its terminal takes a few kilobytes more.
   Without `--saved` no save is confirmed, so the report then says so too.
 - When the bot exits by itself, any process that it left behind has `--grace` to finish. Then it's
   killed, and a line on standard error says so, after the output and before any report.
+- Leftovers count as killed while held up if they were held up in their last half second.
 - The bot's parent is a second copy of circles, which `ps` shows as /proc/self/exe.
 - By default, only numbers that are marked as a time or a count are stripped. So `Room 12`, `42. Hall`,
   `42 turns`, `turn(42)`, `[42/900]`, `12.34 Hall`, `INFO 1799353989` and `mem 5120kB` are kept.

@@ -94,7 +94,9 @@ report comes last. Beyond 32 MiB the bot has to wait. If that was during `--save
 was confirmed, the report ends with `A slow reader held it up.`
 
 If the bot exits by itself, any processes that it left get `--grace` to finish. Then they're killed,
-and a line on standard error says so.
+and a line on standard error says so. From its exit, too, up to 32 MiB is kept for a slow reader, so a
+helper such as `tee` can finish though nobody reads. If there's no verdict, and one is killed while
+the reader is holding it up beyond that, `circles` says that output was lost, and exits with 125.
 
 ## Which lines matter
 A fresh `stats: 812 nodes` or a drifting `reward=-0.31` can hide a loop, and a spinner can look like

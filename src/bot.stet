@@ -12,9 +12,9 @@ const most_backlog_bytes = 1 << 20
 
 // Dropping a Bot kills it, and every process that it has started.
 pub type Bot {
-  child: exec.Child,  // Its leader, which exits as it does.
+  pub readonly child: exec.Child,  // Its leader, which exits as it does.
   output: net.ConnId,
-  pub readonly was_held_up: Bool = false,  // Whether a full spool has kept it from being read.
+  held_up_until: MonotonicTime? = none,  // When a full spool last kept it from being read.
   pub readonly left_processes: Bool = false,  // Whether any outlived it, and had to be killed.
   pub readonly printed: ProofOnly<List<u8>> = proof_only([]),  // All that has been read of it.
 }
@@ -52,8 +52,9 @@ pub fn Bot.start(reserves_input: Bool, grace: Duration) -> Bot {
 // none if its output has ended, the deadline has passed or the task is canceled.
 pub fn Bot.relay(edit self, deadline: MonotonicTime = MonotonicTime.distant_future()) -> List<u8>? {
   if spool.is_full() {
-    @was_held_up = true
-    if not spool.wait_for_room(deadline) { return none }
+    has_room = spool.wait_for_room(deadline)
+    @held_up_until = Clock.monotonic()
+    if not has_room { return none }
   }
 
   time_left = deadline - Clock.monotonic()
@@ -64,6 +65,10 @@ pub fn Bot.relay(edit self, deadline: MonotonicTime = MonotonicTime.distant_futu
   @printed = proof_only(@printed + chunk)
   spool.write(chunk)
   chunk
+}
+
+pub fn Bot.was_held_up_since(self, time: MonotonicTime) -> Bool {
+  @held_up_until is some(end) and end >= time
 }
 
 // Returns what the bot has printed already, without waiting. The caller has to pass it on.

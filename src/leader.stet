@@ -31,7 +31,7 @@ pub fn start(options: exec.Start) -> exec.Child {
     :failed(cause) => fail StartFailure.failed(cause)
   }
 
-  errors = Exec.stream(child, :error) else panic("its errors go to a pipe")
+  errors = errors_of(child)
   var message = List<u8>()
   tasks.uncanceled(forever, () => {
     while not message.ends_with("\n") and Net.read(errors, edit message, 4096) is :ok(_) {}
@@ -39,6 +39,18 @@ pub fn start(options: exec.Start) -> exec.Child {
 
   if not message.trim().is_empty() { io.print_error(message.trim().utf8_lossy()) }
   child
+}
+
+// Only the leader has this pipe open, so it ends when the bot exits, whatever that leaves running.
+fn errors_of(child: exec.Child) -> net.ConnId {
+  Exec.stream(child, :error) else panic("its errors go to a pipe")
+}
+
+// Returns true once this leader's bot has exited, or false if the task is canceled first.
+pub fn await_bot_exit(child: exec.ChildId) -> Bool {
+  var unwanted = List<u8>()
+  while Net.read(errors_of(child), edit unwanted, 4096) is :ok(_) {}
+  not tasks.is_canceled()
 }
 
 pub fn is_this_process() -> Bool { Env.get(marker) is not none }

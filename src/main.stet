@@ -1,5 +1,6 @@
 // circles [OPTIONS] COMMAND [ARGUMENT...]
 import cli
+import exec
 import io
 import sockets
 import tasks
@@ -25,6 +26,10 @@ const closed_pipe_code: u8 = 141
 // After a signal, this program ends once the bot's grace and this have passed, whatever it's doing.
 const cleanup_time = 5s
 
+// A slow reader keeps making a little room in a full spool, but still holds up whatever refills it
+// within this time.
+const refill_time = 500ms
+
 fn run(options: Options) -> u8 {
   // The bot is only interrupted for a verdict on its latest output.
   claim before saving.ask(_, _) { last Monitor.feed returned some(_) }
@@ -45,9 +50,11 @@ fn run(options: Options) -> u8 {
   }
 
   var monitor = options.monitor()
-  found = tasks.cancel_when(
+  child = running.child.id()
+  (found, _, _) = tasks.race(
     () => await_verdict(edit running, edit monitor),
     () => stopwatch.keep_ticking(),
+    () => spool_after_exit(child),
   )
   exit_code = match found {
     some(verdict) => intervene(edit running, verdict, plan, options.grace)
@@ -55,6 +62,13 @@ fn run(options: Options) -> u8 {
   }
 
   if spool.failure() is some(e) { report_lost_output(e) } else { exit_code }
+}
+
+// Any processes that the bot leaves have only their grace, so they mustn't spend it waiting for the
+// reader. Returns if output is lost.
+fn spool_after_exit(child: exec.ChildId) {
+  if leader.await_bot_exit(child) { spool.open() }
+  spool.wait_for_failure()
 }
 
 // Returns none if the bot's output ends or can't be passed on, or a signal arrives.
@@ -80,9 +94,9 @@ fn intervene(edit running: Bot, verdict: Verdict, plan: saving.Plan, grace: Dura
   claim Bot.stop called
   claim any io.print_error(text) returned _ { text.contains(report.describe(verdict)) }
 
-  spool.open()
+  asked_at = Clock.monotonic()
   outcome = saving.ask(edit running, plan)
-  blames_reader = running.was_held_up and outcome is not :confirmed
+  blames_reader = running.was_held_up_since(asked_at) and outcome is not :confirmed
   ending = running.stop(grace)
   excuse = if blames_reader { " A slow reader held it up." } else { "" }
   last_line = "{outcome.description()} {ending.description}{excuse}"
@@ -101,7 +115,16 @@ fn intervene(edit running: Bot, verdict: Verdict, plan: saving.Plan, grace: Dura
 fn see_out(edit running: Bot, grace: Duration) -> u8 {
   own_code = if spool.failure() is none { running.wait_for_exit() } else { none }
   if own_code is none { _ = running.stop(grace) }
+  is_cut_short =
+    running.left_processes and running.was_held_up_since(Clock.monotonic() - refill_time)
+  spool.flush()
   report_leftovers(running)
+  if is_cut_short and spool.failure() is none {
+    cause = "a slow reader was holding those processes up"
+    io.print_error("circles: the bot's output was lost: {cause}")
+    return failure_code
+  }
+
   own_code else failure_code
 }
 

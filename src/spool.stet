@@ -65,13 +65,17 @@ fn Waiting.remove(edit self, count: Size) {
 // Unless the spool is open, this takes as long as the reader does.
 pub fn write(chunk: [u8]) {
   if failure() is none { Spool.add(chunk) }
-  wait_for_writer(() => Spool.stage() is :open)
+
+  // Without a turn for the writer, a flood would fill the spool however quick the reader was.
+  if is_open() { _ = tasks.sleep(0s) } else { wait_for_writer(() => is_open()) }
 }
 
 // From now on, the reader can't hold anything up until the spool is full.
 pub fn open() {
   if Spool.stage() is :closed { Spool.enter(:open) }
 }
+
+pub fn is_open() -> Bool { Spool.stage() is :open }
 
 // Waits until the reader has taken everything, or output is lost.
 pub fn flush() { wait_for_writer(() => false) }
@@ -88,9 +92,13 @@ pub fn failure() -> io.Error? {
   if Spool.stage() is :broken(e) { e } else { none }
 }
 
-pub fn is_full() -> Bool {
-  Spool.stage() is :open and Spool.size() >= most_waiting_bytes
-}
+// Returns once output is lost, or the task is canceled.
+pub fn wait_for_failure() { _ = changed.wait_until(forever, () => failure() is not none) }
+
+// Whether the reader leaves output waiting for more than an instant.
+pub fn is_reader_behind() -> Bool { not changed.wait_until(20ms, () => Spool.size() == 0) }
+
+pub fn is_full() -> Bool { is_open() and Spool.size() >= most_waiting_bytes }
 
 // Whether the bot has to wait for the reader.
 pub fn is_holding_up() -> Bool { is_full() or Spool.stage() is :closed and Spool.size() > 0 }

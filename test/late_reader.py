@@ -78,9 +78,9 @@ def is_let_go_in_time(afterward, messages):
         assert run.finish() == (0, messages) and run.output == bytes(40 * MIB)
 
 def floods_quick_reader():
-    with Run("--grace=2s", leaving("cat /dev/zero")) as run:
-        subprocess.run("cat", stdin=run.reader, stdout=subprocess.DEVNULL)
-        assert run.finish() == (0, KILLED)
+    command = [os.environ["PROGRAM"], "--grace=8s", "sh", "-c", "cat /dev/zero &"]
+    ending = subprocess.run(command, stdout=subprocess.DEVNULL, stderr=subprocess.PIPE, text=True)
+    assert (ending.returncode, ending.stderr) == (0, KILLED), ending
 
 def is_held_up_until_bot_exits():
     with Run("", f"{zeros(MIB)}; echo > done") as run:
