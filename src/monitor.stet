@@ -77,7 +77,7 @@ pub fn Monitor.feed(edit self, chunk: [u8], now: MonotonicTime) -> Verdict? {
   }
 
   completed = @splitter.feed(chunk)
-  for at, line in completed {
+  for at, line in take completed {
     invariant @watch.rules == old @watch.rules and @watch.log().size == earlier.size + at
     invariant earlier.is_prefix_of(@watch.log())
     invariant every seen in @watch.log()[earlier.size..] { seen.time == now }

@@ -84,6 +84,9 @@ pub fn Pattern.scores_in(self, line: Str) -> List<Score> {
 // Passes on the text in the hole of each match, from left to right. Given the line from a hole's
 // start, `least_size` says how much of it the hole takes before `after` can end it.
 inline fn Pattern.each_match(self, line: Str, least_size: fn(Str) -> Size, handle: fn(Str)) {
+  // Most lines have no match, and needn't be copied.
+  if not line.contains(@before) { return }
+
   // A line has lost any white space at its end, which the pattern may ask for.
   padded = line + @after[@after.trim_end().size..]
   var rest = padded[..]

@@ -108,7 +108,10 @@ fn Stripper.stamp(self, before: Str, rest: Str, level: Level, is_leading: Bool) 
 
 fn Stripper.ends_with_label(self, text: Str) -> Bool {
   words = bare_label(text)
-  @labels.any(label => ends_with_word(words, label))
+
+  // The last byte is a quick way to rule out most of them.
+  last = words.bytes.last()?.lower_ascii() else return false
+  @labels.any(label => label[label.size - 1].lower_ascii() == last and ends_with_word(words, label))
 }
 
 // Whether `text` ends with `word`, in any case, and not just with the end of a longer word.
