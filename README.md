@@ -38,8 +38,8 @@ the command and `--wander 50` among the options to see the other kind.
 | **Wandering**: lines that were each seen among the `--memory` (10,000) lines before | `--wander` (2,000) lines in a row | 123 |
 
 Once an allowance is used up, the bot has `--patience` (30s) to get out, and is stopped if it's
-still at it after that. A longer loop counts as wandering, so if you raise `--longest-loop`, keep
-`--wander` well over twice as large. All of these count only the lines that are
+still at it after that. A longer loop, of up to `--memory` lines, counts as wandering. So if you raise
+`--longest-loop`, keep `--wander` well over twice as large. All of these count only the lines that are
 [compared](#which-lines-matter), which by default is every one that isn't blank.
 
 A **pause** is a stretch in which `circles` is suspended, or waits for a reader that takes nothing.
@@ -148,14 +148,31 @@ value, but no ignored ones.
 | If the bot prints | Then | To get around it |
 |-|-|-|
 | a place that reads as a stamp, such as `move 3, 4` | The 3 is stripped, so it may be stopped while it explores. | `--state 'move {place}'`, or `--strip times`. For a leading `(12.345, 4.000)`, which reads as a time, `--state '({place})'`. |
-| a counter that's kept, such as `42 turns` | Each such line is unfamiliar, so it may never be stopped. | `--state` for the part that matters, `--strip numbers`, or `--counter WORD` if a word comes before the number |
+| a place or an item that reads as a timestamp, such as `pos 10:20:31` or `diary 1893-04-02` | Every `--strip` drops it, so the bot may be stopped while it explores or collects. | Patterns that cut it up, such as `--state 'pos {x}:' --state ':{rest}'`, or `--progress 'diary 1{date}'` |
+| a stamp that's kept, such as `42 turns`, `turn -42` or `[20270107T203309]` | Each such line is unfamiliar, so it may never be stopped. | `--state` for the part that matters, `--strip numbers`, or `--counter WORD` if a word comes straight before the digits. Unless it's ASCII, give that word in each case that's printed. |
+| a loop of more than `--memory` lines | It may never be stopped. | A larger `--memory` |
+| `IN_PROGRESS: 812 nodes` | The default pattern takes each for a new item, even on an ignored line, so it's never stopped. | A `--progress` pattern that doesn't match it |
 | fresh lines between its moves, such as `stats: 812 nodes` | Each breaks the loop, so it may never be stopped. | `--ignore stats:`, or `--state` |
 | a spinner, such as `thinking /` | Each redraw is a line, so it may be stopped while it thinks. | `--ignore thinking`. A bot that then prints nothing else is never stopped, like a silent one. |
 | the item `picture frame 2` | The 2 is taken for a counter, so it isn't new after `picture frame 1`. | `--strip times`, or `--progress 'picture frame {frame}'` beside your other patterns |
 | the item `lamp [42]` | It's new for each number, so the bot may never be stopped. | `--progress 'PROGRESS: {item} ['`, with `--strip numbers` to make the lines equal too, or `--ignore PROGRESS:` to skip them |
 | a score that climbs back after a big loss or a restart | It isn't progress until it beats its best, so the bot may be stopped if it only visits familiar places meanwhile. | A larger `--wander`, `--repeats` or `--patience` |
+| a score that keeps falling | Each line is unfamiliar, so it may never be stopped. | `--state` or `--ignore`, beside `--score` |
+| `High Score: 9000` | `'Score: {score}'` matches it, so no lower score is progress, and a scoring bot may be stopped. | A pattern with text that only the real score has, such as `'Score: {score} Moves'` |
+| `42: Hall, 10 points` | `'{score} points'` reads from the start of the line, and takes the counter for a rising score, so it's never stopped. | Text before the braces, as in `', {score} points'` |
 | a line of over 16 KiB | Each piece of that size counts as a line, so `--ignore` skips only those that have its text. | `--state`, which skips the pieces with no value |
 | no line breaks, as when it draws by moving the cursor | It's judged in pieces of 16 KiB, so it may never be stopped, and progress that's cut in two is missed. | There's no option for this. |
+
+| If | Then | To get around it |
+|-|-|-|
+| there are many pauses, or `--patience` is very short | Each pause costs about a second, so they can still use it up. | A longer `--patience`, or write to a file and page through that |
+| the reader takes under about 4 KiB a second | `circles` only sees it take that much at a time, so each wait is a pause, and a circling bot is stopped later. | Write to a file |
+| `circles` is suspended when the bot exits | `--grace` runs on, so a helper such as `tee` may be killed with output left to print. | A longer `--grace` |
+| an autosave, or a line such as `Game not saved`, has the text of `--saved` | After the request, that confirms the save, so the bot may be stopped before it has saved. | Text that only the requested save prints, or no `--saved` |
+| a script starts the bot without `exec` | `--save-signal` kills the script, and the bot never saves. | `exec` it, or use `--save-line` |
+| the bot leaves its save to a helper, and exits | The helper is killed after `--grace`, whatever `--save-wait` is. | Make both long enough for the save |
+| `circles` gets a signal during the save, as when a connection drops | The bot gets SIGTERM at once, which may leave the save half written. | `nohup` or tmux, for a dropped connection |
+| the bot asks for a password on /dev/tty | What you type never reaches it, so it waits all night. | Pass it by a file, a variable or an agent |
 
 ## What's proved
 A **verdict** is the decision that the bot is going in circles. The rules below hold for any output,
@@ -164,8 +181,9 @@ are among the compared lines, with any number of skipped ones between them. The 
 
 - What a line means is only tested: its stripped text, its values, items and scores, and whether it's
   ignored. So a counter that isn't stripped can still hide a loop, and a room number that is can make one.
-- A line's time is when `circles` read it. So `--patience` also runs while a slow reader holds the bot
-  up, and a paused pager can get a healthy bot stopped (see REVIEWS.md).
+- A line's time comes from a stopwatch that leaves out most of each pause. It's proved to count a
+  stretch of up to a second in full, and a longer one as a second. That it tells a pause from silence
+  or a steady reader is only tested.
 
 **Every verdict is true** (src/verdicts.stet).
 - A reported loop was just printed, back to back, as many times as the verdict says, which is at
@@ -214,9 +232,11 @@ arrives and the bot ends is only tested.
 - The exit codes, and the rest of the report's wording, including the number of laps and how it shows
   the loop, the visits, the count of skipped lines, the last progress and each row.
 - All that touches the system, such as reading the output, delivering the request to save, seeing it
-  confirmed, keeping output for a slow reader, and leaving no process running. src/main.tests has
-  scripted bots, and test/ has real processes, helpers, terminals, signals, slow and stalled readers,
-  a night of a million lines, one of a million scores, and one of three million skipped ones.
+  confirmed, noticing pauses and the bot's exit, keeping output for a slow reader, and leaving no process
+  running. src/main.tests has scripted bots, and test/ has real processes, helpers, terminals, signals,
+  slow and stalled readers, a night of a million lines, one of a million scores, and one of three
+  million skipped ones.
+- That a large `--context` doesn't slow a run down.
 
 Verdicts are also compared with a plain version's on 20,000 random walks, most with skipped lines and
 some with scores.

@@ -1,4 +1,6 @@
 # Reviews
+Bugs 1 to 4 have been fixed since, as have the rows on `'Score: {score} '`, `'Score: {score},'` and
+Ctrl-Z. README.md's limits have the other findings that can cost a night or a saved game.
 
 ## 2027-01-08, at 8733b59
 I ran the built program, and found two bugs. Both need a reader that pauses, as a pager does.
