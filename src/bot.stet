@@ -14,7 +14,6 @@ const most_backlog_bytes = 1 << 20
 pub type Bot {
   pub readonly child: exec.Child,  // Its leader, which exits as it does.
   output: net.ConnId,
-  held_up_until: MonotonicTime? = none,  // When a full spool last kept it from being read.
   pub readonly left_processes: Bool = false,  // Whether any outlived it, and had to be killed.
   pub readonly printed: ProofOnly<List<u8>> = proof_only([]),  // All that has been read of it.
 }
@@ -35,7 +34,6 @@ pub fn Bot.start(reserves_input: Bool, grace: Duration) -> Bot {
   options = exec.Start {
     input: if reserves_input { :pipe } else { :inherit },
     output: :terminal,
-    error: :inherit,  // This is for the leader's own errors. The bot's go to the terminal.
     terminal_modes: modes,
     columns,
     rows,
@@ -51,12 +49,7 @@ pub fn Bot.start(reserves_input: Bool, grace: Duration) -> Bot {
 // Waits for the bot to print something, copies that to standard output, and returns it. Returns
 // none if its output has ended, the deadline has passed or the task is canceled.
 pub fn Bot.relay(edit self, deadline: MonotonicTime = MonotonicTime.distant_future()) -> List<u8>? {
-  if spool.is_full() {
-    has_room = spool.wait_for_room(deadline)
-    @held_up_until = Clock.monotonic()
-    if not has_room { return none }
-  }
-
+  if not spool.wait_for_room(deadline) { return none }
   time_left = deadline - Clock.monotonic()
   if time_left <= 0s or tasks.is_canceled() { return none }
   var chunk = List<u8>()
@@ -67,9 +60,8 @@ pub fn Bot.relay(edit self, deadline: MonotonicTime = MonotonicTime.distant_futu
   chunk
 }
 
-pub fn Bot.was_held_up_since(self, time: MonotonicTime) -> Bool {
-  @held_up_until is some(end) and end >= time
-}
+// Whether the bot itself has exited, though processes that it left may still be running.
+pub fn Bot.has_exited(self) -> Bool { leader.has_bot_exited(@child) }
 
 // Returns what the bot has printed already, without waiting. The caller has to pass it on.
 pub fn Bot.read_backlog(edit self) -> List<u8> {

@@ -21,7 +21,8 @@ const marker = "CIRCLES_IS_LEADER"
 pub type StartFailure = not_runnable | failed(system.FsError)
 
 // Starts a leader, with this program's own command line, and waits until it has started the bot or
-// has said why it can't.
+// has said why it can't. The leader's own errors come back by a pipe, and the bot's go with its
+// output.
 pub fn start(options: exec.Start) -> exec.Child {
   command = exec.any_program("/proc/self/exe", Env.args().map(word => "{word}"))
   settings: List<exec.EnvVar> = [exec.EnvVar { name: marker, value: "1" }]
@@ -51,6 +52,11 @@ pub fn await_bot_exit(child: exec.ChildId) -> Bool {
   var unwanted = List<u8>()
   while Net.read(errors_of(child), edit unwanted, 4096) is :ok(_) {}
   not tasks.is_canceled()
+}
+
+pub fn has_bot_exited(child: exec.Child) -> Bool {
+  var unwanted = List<u8>()
+  Net.read_some(errors_of(child), edit unwanted, 4096) is not :ok(_)
 }
 
 pub fn is_this_process() -> Bool { Env.get(marker) is not none }

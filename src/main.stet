@@ -26,9 +26,8 @@ const closed_pipe_code: u8 = 141
 // After a signal, this program ends once the bot's grace and this have passed, whatever it's doing.
 const cleanup_time = 5s
 
-// A slow reader keeps making a little room in a full spool, but still holds up whatever refills it
-// within this time.
-const refill_time = 500ms
+// The reader can't have the last of that time, which is for the report.
+const report_time = 1s
 
 fn run(options: Options) -> u8 {
   // The bot is only interrupted for a verdict on its latest output.
@@ -51,24 +50,25 @@ fn run(options: Options) -> u8 {
 
   var monitor = options.monitor()
   child = running.child.id()
-  (found, _, _) = tasks.race(
+  (found, _, _, _) = tasks.race(
     () => await_verdict(edit running, edit monitor),
     () => stopwatch.keep_ticking(),
-    () => spool_after_exit(child),
+    () => buffer_after_exit(child),
+    () => spool.wait_for_failure(),
   )
   exit_code = match found {
     some(verdict) => intervene(edit running, verdict, plan, options.grace)
     none => see_out(edit running, options.grace)
   }
 
-  if spool.failure() is some(e) { report_lost_output(e) } else { exit_code }
+  e = spool.failure() else return exit_code
+  if e.reason is :closed { closed_pipe_code } else { report_lost_output("{e}") }
 }
 
-// Any processes that the bot leaves have only their grace, so they mustn't spend it waiting for the
-// reader. Returns if output is lost.
-fn spool_after_exit(child: exec.ChildId) {
-  if leader.await_bot_exit(child) { spool.open() }
-  spool.wait_for_failure()
+// Runs until the task is canceled, since the bot's leftover processes still have to be watched.
+fn buffer_after_exit(child: exec.ChildId) {
+  if leader.await_bot_exit(child) { spool.start_buffering() }
+  _ = tasks.sleep(forever)
 }
 
 // Returns none if the bot's output ends or can't be passed on, or a signal arrives.
@@ -96,7 +96,7 @@ fn intervene(edit running: Bot, verdict: Verdict, plan: saving.Plan, grace: Dura
 
   asked_at = Clock.monotonic()
   outcome = saving.ask(edit running, plan)
-  blames_reader = running.was_held_up_since(asked_at) and outcome is not :confirmed
+  blames_reader = spool.had_holdup_since(asked_at) and outcome is not :confirmed
   ending = running.stop(grace)
   excuse = if blames_reader { " A slow reader held it up." } else { "" }
   last_line = "{outcome.description()} {ending.description}{excuse}"
@@ -115,14 +115,11 @@ fn intervene(edit running: Bot, verdict: Verdict, plan: saving.Plan, grace: Dura
 fn see_out(edit running: Bot, grace: Duration) -> u8 {
   own_code = if spool.failure() is none { running.wait_for_exit() } else { none }
   if own_code is none { _ = running.stop(grace) }
-  is_cut_short =
-    running.left_processes and running.was_held_up_since(Clock.monotonic() - refill_time)
+  is_cut_short = running.left_processes and spool.had_holdup_just_now()
   spool.flush()
   report_leftovers(running)
   if is_cut_short and spool.failure() is none {
-    cause = "a slow reader was holding those processes up"
-    io.print_error("circles: the bot's output was lost: {cause}")
-    return failure_code
+    return report_lost_output("a slow reader was holding those processes up")
   }
 
   own_code else failure_code
@@ -151,19 +148,17 @@ fn report_leftovers(ended: Bot) {
   }
 }
 
-fn report_lost_output(e: io.Error) -> u8 {
-  if e.reason is :closed { return closed_pipe_code }
-  io.report(failure_code, "circles: the bot's output was lost: {e}")
+fn report_lost_output(cause: LogLine) -> u8 {
+  io.report(failure_code, "circles: the bot's output was lost: {cause}")
 }
 
 fn main() -> u8 {
   options = cli.read<Options>("circles") catch e { return cli.report(e) }
   if leader.is_this_process() { return lead(options) }
 
-  time_after_signal = options.grace + cleanup_time
-  (exit_code, received) = sockets.until_signal([:int, :term, :hup], time_after_signal, () => {
-    // The wait for the reader has to leave a second for the report.
-    spool.write_during(time_after_signal - 1s, () => run(options))
+  time_to_exit = options.grace + cleanup_time
+  (exit_code, received) = sockets.until_signal([:int, :term, :hup], time_to_exit, () => {
+    spool.write_during(time_to_read: time_to_exit - report_time, () => run(options))
   })
 
   if received is some(signal) { Signals.exit_with_signal(signal) }

@@ -12,11 +12,12 @@ pub data Plan { request: Request, confirmation: Text?, wait: Duration }
 // `unchecked` means that there was no confirmation to look for.
 pub type Outcome = confirmed | unconfirmed | unchecked | undelivered | exited(u8)
 
-// From here on, the reader doesn't hold the bot up.
 pub fn ask(edit running: Bot, plan: Plan) -> Outcome {
   deadline = Clock.monotonic() + plan.wait
-  has_exited = spool.is_open()  // Nothing else opens it sooner.
-  spool.open()
+  spool.start_buffering()
+
+  // The verdict may have waited for a slow reader until the bot was no longer there to ask.
+  may_be_late = running.has_exited() and spool.failure() is none
 
   // The backlog can't confirm the save. It's passed on afterward, so that no more can build up.
   backlog = running.read_backlog()
@@ -27,9 +28,8 @@ pub fn ask(edit running: Bot, plan: Plan) -> Outcome {
 
   spool.write(backlog)
   if not is_delivered {
-    // With a quicker reader, the bot might still have been there to ask. So the processes that it
-    // left get the time that they'd have had.
-    if has_exited and spool.is_reader_behind() { _ = running.wait_for_exit(deadline) }
+    // Its leftover processes then get the time that they'd have had with a quicker reader.
+    if may_be_late and not spool.wait_for_catch_up() { _ = running.wait_for_exit(deadline) }
     return :undelivered
   }
 

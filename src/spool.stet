@@ -1,5 +1,12 @@
-// Writes to standard output. Output waits in the *spool*, and another task writes it out. Until
-// the spool is opened, it holds just one chunk at a time, so the reader sets the pace.
+// Writes to standard output, and decides how far a slow reader may delay the bot. Output waits in
+// the *spool*, and another task writes it out.
+//
+// 1. At first the spool is *pacing*. It holds one chunk at a time, so the reader sets the bot's
+//    pace, as it would in a pipeline.
+// 2. Once the bot is asked to save, or exits, its processes have deadlines, and mustn't spend their
+//    time waiting for the reader. So from then on the spool is *buffering*, until it's full.
+// 3. A wait for room in a full spool is a *holdup*. If the bot then doesn't confirm its save, or
+//    its leftover processes are killed, the reader is to blame.
 //
 // Only a signal may interrupt a write. The runtime takes one that's cut in two for lost output,
 // even if the rest follows, and turns the exit code 0 into 101.
@@ -9,6 +16,13 @@ import ./stopwatch
 
 // Once this much is waiting, the spool is full.
 const most_waiting_bytes = 32 << 20
+
+// A slow reader keeps making a little room in a full spool, but still holds up whatever refills it
+// within this time.
+const refill_time = 500ms
+
+// A reader that's keeping up empties the spool within this time.
+const catch_up_time = 20ms
 
 const piece_bytes = 65_536
 
@@ -20,17 +34,34 @@ const page_bytes = 4096
 const longest_stall = 2s
 
 const changed = tasks.Notify.new()
+const broke = tasks.Notify.new()  // Its waiter needn't wake for every chunk.
 
-shared port Spool = Waiting { enter, stage, size, add, first_bytes, remove }
+shared port Spool = Waiting {
+  enter,
+  stage,
+  size,
+  add,
+  first_bytes,
+  remove,
+  note_holdup,
+  last_holdup,
+}
+
 default Spool = Waiting {}
 
-type Stage = closed | open | broken(io.Error) | ended
+type Stage = pacing | buffering | broken(io.Error) | ended
 
-type Waiting { pieces: Deque<List<u8>> = Deque(), byte_count: Size = 0, current: Stage = :closed }
+type Waiting {
+  pieces: Deque<List<u8>> = Deque(),
+  byte_count: Size = 0,
+  current: Stage = :pacing,
+  held_up_until: MonotonicTime? = none,
+}
 
 fn Waiting.enter(edit self, take stage: Stage) {
   @current = stage
   changed.wake_all()
+  if @current is :broken(_) { broke.wake_all() }
 }
 
 fn Waiting.stage(self) -> Stage { @current }
@@ -62,20 +93,45 @@ fn Waiting.remove(edit self, count: Size) {
   changed.wake_all()
 }
 
-// Unless the spool is open, this takes as long as the reader does.
+fn Waiting.note_holdup(edit self, end: MonotonicTime) { @held_up_until = end }
+
+fn Waiting.last_holdup(self) -> MonotonicTime? { @held_up_until }
+
+// While the spool is pacing, this takes as long as the reader does.
 pub fn write(chunk: [u8]) {
   if failure() is none { Spool.add(chunk) }
 
   // Without a turn for the writer, a flood would fill the spool however quick the reader was.
-  if is_open() { _ = tasks.sleep(0s) } else { wait_for_writer(() => is_open()) }
+  if is_buffering() { _ = tasks.sleep(0s) } else { wait_for_writer(() => is_buffering()) }
 }
 
-// From now on, the reader can't hold anything up until the spool is full.
-pub fn open() {
-  if Spool.stage() is :closed { Spool.enter(:open) }
+pub fn start_buffering() {
+  if Spool.stage() is :pacing { Spool.enter(:buffering) }
 }
 
-pub fn is_open() -> Bool { Spool.stage() is :open }
+fn is_buffering() -> Bool { Spool.stage() is :buffering }
+
+fn is_full() -> Bool { is_buffering() and Spool.size() >= most_waiting_bytes }
+
+// Whether the bot has to wait for the reader, at either stage.
+pub fn is_bot_waiting() -> Bool { is_full() or Spool.stage() is :pacing and Spool.size() > 0 }
+
+// Returns false if the spool is still full at the deadline, or when the task is canceled.
+pub fn wait_for_room(deadline: MonotonicTime) -> Bool {
+  if not is_full() { return true }
+  has_room = changed.wait_until(deadline - Clock.monotonic(), () => not is_full())
+  Spool.note_holdup(Clock.monotonic())
+  has_room
+}
+
+pub fn had_holdup_since(time: MonotonicTime) -> Bool {
+  Spool.last_holdup() is some(end) and end >= time
+}
+
+pub fn had_holdup_just_now() -> Bool { had_holdup_since(Clock.monotonic() - refill_time) }
+
+// Gives the reader an instant to take everything, and returns whether it did.
+pub fn wait_for_catch_up() -> Bool { changed.wait_until(catch_up_time, () => Spool.size() == 0) }
 
 // Waits until the reader has taken everything, or output is lost.
 pub fn flush() { wait_for_writer(() => false) }
@@ -93,24 +149,11 @@ pub fn failure() -> io.Error? {
 }
 
 // Returns once output is lost, or the task is canceled.
-pub fn wait_for_failure() { _ = changed.wait_until(forever, () => failure() is not none) }
-
-// Whether the reader leaves output waiting for more than an instant.
-pub fn is_reader_behind() -> Bool { not changed.wait_until(20ms, () => Spool.size() == 0) }
-
-pub fn is_full() -> Bool { is_open() and Spool.size() >= most_waiting_bytes }
-
-// Whether the bot has to wait for the reader.
-pub fn is_holding_up() -> Bool { is_full() or Spool.stage() is :closed and Spool.size() > 0 }
-
-// Returns false if it's still full at the deadline, or the task is canceled.
-pub fn wait_for_room(deadline: MonotonicTime) -> Bool {
-  changed.wait_until(deadline - Clock.monotonic(), () => not is_full())
-}
+pub fn wait_for_failure() { _ = broke.wait_until(forever, () => failure() is not none) }
 
 // Runs `work` beside the task that writes, and waits until the reader has taken everything. After a
-// signal, the reader has `time_after_signal` for that.
-pub fn write_during<R>(time_after_signal: Duration, work: fn() -> R) -> R {
+// signal, the reader has `time_to_read` for that.
+pub fn write_during<R>(time_to_read: Duration, work: fn() -> R) -> R {
   tasks.all(
     () => {
       result = work()
@@ -118,14 +161,14 @@ pub fn write_during<R>(time_after_signal: Duration, work: fn() -> R) -> R {
       result
     },
     () => {
-      drain(time_after_signal) catch e { Spool.enter(:broken(e)) }
+      drain(time_to_read) catch e { Spool.enter(:broken(e)) }
     },
   ).0
 }
 
-fn drain(time_after_signal: Duration) {
+fn drain(time_to_read: Duration) {
   if write_until_ended(forever, page_bytes) { return }
-  if not tasks.uncanceled(time_after_signal, () => write_until_ended(longest_stall, piece_bytes)) {
+  if not tasks.uncanceled(time_to_read, () => write_until_ended(longest_stall, piece_bytes)) {
     fail io.error("standard output", :canceled)
   }
 }

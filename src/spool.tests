@@ -33,7 +33,7 @@ test "the work never waits for the reader, which gets it all in order" (
   with Stdout = SlowReader { pause: Duration.from_ms(pause), sip_bytes: 50_000 } {
     var printed = List<u8>()
     lost = write_during(1s, () => {
-      open()
+      start_buffering()
       for (size, delay) in chunks {
         chunk = List.filled_by(size.bytes, at => u8((printed.size + at) % 251))
         start = Clock.monotonic()
@@ -54,12 +54,30 @@ test "the work never waits for the reader, which gets it all in order" (
 test "the spool is full at 32 MiB, until the reader takes some"
     with Stdout = SlowReader { pause: 1m, sip_bytes: 1 << 20 } {
   write_during(1s, () => {
-    open()
+    start_buffering()
     for _ in 1..32 { write(List.filled(1 << 20, u8(0))) }
     write(List.filled((1 << 20) - 1, u8(0)))
     expect not is_full()
     write(".")
     expect is_full() and not wait_for_room(Clock.monotonic() + 59s)
     expect wait_for_room(Clock.monotonic() + 2s) and not is_full()
+  })
+}
+
+test "only a wait for a full spool is a holdup, and it's over once nothing refills the spool"
+    with Stdout = SlowReader { pause: 1m, sip_bytes: 1 << 20 } {
+  start = Clock.monotonic()
+  write_during(1s, () => {
+    write("paced")
+    start_buffering()
+    write("buffered")
+    expect not wait_for_catch_up() and wait_for_room(start + 1h) and not had_holdup_since(start)
+
+    for _ in 0..32 { write(List.filled(1 << 20, u8(0))) }
+    expect wait_for_room(start + 1h)
+    _ = tasks.sleep(400ms)
+    expect had_holdup_just_now()
+    _ = tasks.sleep(200ms)
+    expect not had_holdup_just_now() and had_holdup_since(start)
   })
 }

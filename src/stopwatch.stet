@@ -47,6 +47,6 @@ pub fn keep_ticking() {
   while tasks.sleep(tick_interval) is :woke {
     was_unread = unread
     if output is :ok(stream) { unread = Net.unacked_bytes(stream) }
-    if not spool.is_holding_up() or unread < was_unread { tick() }
+    if not spool.is_bot_waiting() or unread < was_unread { tick() }
   }
 }
