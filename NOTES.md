@@ -56,6 +56,7 @@ None.
   whose one value is the room `Hall`.
 - White space before a score is passed over, as it is before an item's name. `+5` is no score.
   Leading zeros count toward a score's 18 digits, and its sign and commas don't.
+- A digit after the braces can cut a number, so `'gold={gold}5'` reads `gold=1,2005` as 1200.
 - A score that's cut by the end of a 16 KiB piece is read as far as that, if its pattern still matches.
 - `--score` patterns with the same word in braces follow one score. An item of that kind is separate.
 

@@ -2,7 +2,7 @@
 import cli
 import unix
 import ./monitor { Monitor }
-import ./progress
+import ./patterns { Pattern }
 import ./reading { Reader }
 import ./saving
 import ./stamps
@@ -12,24 +12,24 @@ const usual_gap = 200
 
 // Runs COMMAND, and stops it if its output shows that it's going in circles.
 pub data Options {
-  progress: List<progress.Pattern>,  // how a line declares progress (default 'PROGRESS: {item}')
-  score: List<progress.Pattern>,     // where a line's score is, as in 'Score: {score}'
-  ignore: List<Phrase>,              // skip every line that contains this text
-  state: List<progress.Pattern>,     // where a line's state is, as in 'room={room} '
-  state_gap: Gap?,                   // lines in a row with no state to skip (200 by default)
-  strip: stamps.Level = :counters,   // what to ignore when lines are compared
-  counter: List<stamps.Label>,       // a word that comes before a counter, as "turn" does
-  repeats: verdicts.Repeats = 20,    // laps allowed to an exact loop
-  wander: Count = 2000,              // familiar lines allowed in a row
-  patience: Wait = 30s,              // time to get out, once either allowance is used up
-  longest_loop: Count = 200,         // most lines in one lap of an exact loop
-  memory: Count = 10_000,            // how many lines back a familiar one may have been seen
-  context: Size = 10,                // lines to show of the way in
-  save_line: List<Text>,             // a line of input that makes the bot save (default 'save')
-  save_signal: SaveSignal?,          // ask it to save by this signal instead
-  saved: Phrase?,                    // what the bot prints once it has saved
-  save_wait: Timeout = 10s,          // time that it gets to save
-  grace: Wait = 5s,                  // time between SIGTERM and SIGKILL
+  progress: List<Pattern>,          // how a line declares progress (default 'PROGRESS: {item}')
+  score: List<Pattern>,             // where a line's score is, as in 'Score: {score}'
+  ignore: List<Phrase>,             // skip every line that contains this text
+  state: List<Pattern>,             // where a line's state is, as in 'room={room} '
+  state_gap: Gap?,                  // lines in a row with no state to skip (200 by default)
+  strip: stamps.Level = :counters,  // what to ignore when lines are compared
+  counter: List<stamps.Label>,      // a word that comes before a counter, as "turn" does
+  repeats: verdicts.Repeats = 20,   // laps allowed to an exact loop
+  wander: Count = 2000,             // familiar lines allowed in a row
+  patience: Wait = 30s,             // time to get out, once either allowance is used up
+  longest_loop: Count = 200,        // most lines in one lap of an exact loop
+  memory: Count = 10_000,           // how many lines back a familiar one may have been seen
+  context: Size = 10,               // lines to show of the way in
+  save_line: List<Text>,            // a line of input that makes the bot save (default 'save')
+  save_signal: SaveSignal?,         // ask it to save by this signal instead
+  saved: Phrase?,                   // what the bot prints once it has saved
+  save_wait: Timeout = 10s,         // time that it gets to save
+  grace: Wait = 5s,                 // time between SIGTERM and SIGKILL
   command: cli.Setting,
   arguments: cli.Rest,
 }

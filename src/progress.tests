@@ -1,22 +1,6 @@
-import sim
-
 fn found(pattern: Str, line: Str) -> List<Text> {
   parsed = Pattern.read(pattern) else panic("the pattern is valid")
-  parsed.items_in(line, stamps.Stripper.new()).map(item => "{item.kind} {item.name}")
-}
-
-test "a pattern matches anywhere in a line, and as often as it's there" {
-  pattern = `You take the {item}.`
-  expect found(pattern, "[9] You take the old lamp. You carry 3 things.") == ["item old lamp"]
-  expect found(pattern, "You take the lamp. You take the key.") == ["item lamp", "item key"]
-  expect found(pattern, "You take the stairs").is_empty()
-  expect found(pattern, "You drop the lamp.").is_empty()
-}
-
-test "the hole may come first, last or inside other braces" {
-  expect found(`{item}: Taken.`, "lamp: Taken.") == ["item lamp"]
-  expect found(`Level {level}`, "Level 3") == ["level 3"]
-  expect found(`{"got": "{item}"`, `{"got": "lamp", "hp": 3}`) == ["item lamp"]
+  items_in(line, parsed, stamps.Stripper.new()).map(item => "{item.kind} {item.name}")
 }
 
 test "a stamp doesn't make an item look new" {
@@ -24,13 +8,13 @@ test "a stamp doesn't make an item look new" {
   expect found(`{item}: Taken`, "[9] lamp: Taken") == found(`{item}: Taken`, "[10] lamp: Taken")
 }
 
-const patterns: List<Text> = [`PROGRESS: {item}`, `Got {item}!`, `{item} is done`]
+const item_patterns: List<Text> = [`PROGRESS: {item}`, `Got {item}!`, `{item} is done`]
 
 // Returns the items in a line that fills in `pattern` with `name`.
 fn named(pattern: Str, name: Str) -> List<Item> {
   parsed = Pattern.read(pattern) else panic("the pattern is valid")
   stripper = stamps.Stripper.new(:counters, ["Zug", "ход", "game day"])
-  items = parsed.items_in(pattern.replace(`{item}`, name), stripper)
+  items = items_in(pattern.replace(`{item}`, name), parsed, stripper)
   expect items.size == 1
   items
 }
@@ -41,7 +25,7 @@ fn fill(shape: Str, value: Int, time: Int) -> Text {
 }
 
 test "a name that's only a counter is new when its numbers are, whatever the time" {
-  pattern = each(patterns)
+  pattern = each(item_patterns)
   counter = each("round", "Step", "moves", "zug", "ход", "game day")
     + each(" N", "N", ": N", " #N", "=N", " N/10", " 1/N", " 1.N", " (N%)")
   shape = each(
@@ -57,7 +41,7 @@ test "a name that's only a counter is new when its numbers are, whatever the tim
 }
 
 test "in any other name, a counter makes nothing new" {
-  pattern = each(patterns)
+  pattern = each(item_patterns)
   shape = each(
     "lamp (turn N)",
     "picture frame N",
@@ -76,15 +60,10 @@ test "in any other name, a counter makes nothing new" {
   expect named(pattern, fill(shape, 1, time: 1)) == named(pattern, fill(shape, 2, time: 2))
 }
 
-// The line has lost the space that it was printed with.
-expect found(`Score: {score} `, "Score: 5") == ["score 5"]
-
-expect found(`Got{item}`, "Got ").is_empty()
-expect Pattern.read(each("", "Got *", `{item}`, `Got {}`, `{who} got {item}`)) is none
-expect Pattern.read("{Pattern.usual()}") == Pattern { ..Pattern.usual(), is_deniable: false }
+expect Pattern.read("{usual_pattern()}") == Pattern { ..usual_pattern(), is_deniable: false }
 
 fn found_by_default(line: Str) -> List<Text> {
-  Pattern.usual().items_in(line, stamps.Stripper.new()).map(item => "{item.kind} {item.name}")
+  items_in(line, usual_pattern(), stamps.Stripper.new()).map(item => "{item.kind} {item.name}")
 }
 
 test "the word 'no' denies the default pattern, and no other" {
@@ -104,53 +83,6 @@ test "nothing else in front of the default pattern denies it" {
 
 // A search that went back over the line at each denial would run out of time.
 expect found_by_default("no PROGRESS:".repeat(200_000) + " lamp").is_empty()
-
-fn scored(pattern: Str, line: Str) -> List<Text> {
-  parsed = Pattern.read(pattern) else panic("the pattern is valid")
-  parsed.scores_in(line).map(score => "{score.kind} {score.value}")
-}
-
-test "scores are matched as items are, but nothing is stripped from them" {
-  expect scored(`gold={gold} `, "gold=7 gold=none gold=-1,200") == ["gold 7", "gold -1200"]
-  expect scored(`Score:{score}`, "no Score:   10  Moves: 31") == ["score 10"]
-  expect scored(`{score} points`, each("12.345 points", "12: points")) == ["score 12"]
-  expect scored(`{score} points`, "[9] 12 points").is_empty()
-}
-
-test "a number that's too long isn't cut short, and a hole with no number ends as an item's does" {
-  expect scored(`gold={gold},`, "gold=1{",000".repeat(6)}, gold=7,") == ["gold 7"]
-  expect scored(`gold={gold} `, "gold= gold=7") == ["gold 7"]
-}
-
-test "an item's name still ends at the first match of the text after the braces" {
-  expect found(`Score: {score},`, "Score: 1,200, Moves: 3") == ["score 1"]
-  expect found(`Score: {score} `, "Score:   10  Moves: 3").is_empty()
-}
-
-// A search that went over the padding again from each of its spaces would run out of time.
-expect scored(`{score} `, " ".repeat(400_000) + "gold 7") == ["score 7"]
-
-type Value = Int where -999_999_999_999_999_999 <= it <= 999_999_999_999_999_999
-
-test "any score is read back as it was printed, if the pattern's last text follows it" (
-  value: Value,
-  has_commas: Bool,
-) {
-  before = sim.one_of(["Score:", "Score: ", ""])
-  after = sim.one_of([",", ", ", " ", "  ", "\t", "-", "0", "1", "9", ",0", ".", " points"])
-  padding = sim.one_of(["", " ", "   ", " \t"])
-  between = sim.one_of(["", "/35", "pts"])
-  pattern = "{before}\{score}{after}"
-  printed = before + padding + if has_commas { value.with_commas() } else { "{value}" }
-
-  // A digit straight after the number would be part of it.
-  line = printed + (if between == "" and after[0].is_digit() { "/" } else { between }) + after
-  expect scored(pattern, line.trim_end()) == ["score {value}"]
-  expect scored(pattern, "{line} {line}".trim_end()) == ["score {value}", "score {value}"]
-
-  // White space after the braces also matches the end of a line.
-  expect scored(pattern, "{printed}!").is_empty() == not after.is_blank()
-}
 
 test "an item is new only once, and kinds are kept apart" {
   level = Item { kind: "level", name: "5" }

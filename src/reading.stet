@@ -1,12 +1,14 @@
 // Decides whether a line is compared or skipped, and finds its state, items and scores.
 import ./journal { Observation, Role }
 import ./lines { Line }
-import ./progress { Pattern }
+import ./patterns { Pattern }
+import ./progress
+import ./scores
 import ./stamps { Stripper }
 
 pub type Reader {
   line_stripper: Stripper,
-  item_stripper: Stripper,
+  name_stripper: Stripper,  // For items and for a state's values.
   progress_patterns: List<Pattern>,
   score_patterns: List<Pattern>,
   state_patterns: List<Pattern>,
@@ -23,10 +25,10 @@ pub fn Reader.new(
 ) -> Reader {
   Reader {
     line_stripper: Stripper.new(level, counter_labels),
-    // An item or a value is often a number, such as a score, so it never loses all of its numbers.
-    item_stripper: Stripper.new(if level is :numbers { :counters } else { level }, counter_labels),
+    // A name often differs only by a number, as in "Room 12", so it never loses all of them.
+    name_stripper: Stripper.new(if level is :numbers { :counters } else { level }, counter_labels),
     progress_patterns: if progress_patterns.is_empty() {
-      [Pattern.usual()]
+      [progress.usual_pattern()]
     } else {
       copy progress_patterns
     },
@@ -47,19 +49,29 @@ pub inline fn Reader.read(
   claim if gap_has_room { result.role is not :whole(_) } else { result.role is not :in_gap }
 
   role = @role_of(line.text, gap_has_room)
-  items = @progress_patterns.flat_map(pattern => pattern.items_in(line.text, @item_stripper))
-  scores = @score_patterns.flat_map(pattern => pattern.scores_in(line.text))
-  Observation { line, role, items, scores, time }
+  items =
+    @progress_patterns.flat_map(pattern => progress.items_in(line.text, pattern, @name_stripper))
+  given = @score_patterns.flat_map(pattern => scores.scores_in(line.text, pattern))
+  Observation { line, role, items, scores: given, time }
 }
 
 fn Reader.role_of(self, line: Str, gap_has_room: Bool) -> Role {
   if @ignored.any(text => mentions(line, text)) { return :ignored }
-  values = @state_patterns.flat_map(pattern => pattern.items_in(line, @item_stripper))
-  if not values.is_empty() {
-    return :values(values.map(value => "{value.kind}={value.name}").join(", "))
+  if @values_in(line) is some(values) { return :values(values) }
+  if gap_has_room { :in_gap } else { :whole(@line_stripper.strip_line(line)) }
+}
+
+// Returns them as in `room=Hall, hp=3`, or none if there are none.
+fn Reader.values_in(self, line: Str) -> Text? {
+  var values = ""
+  for pattern in @state_patterns {
+    pattern.each_name(line, @name_stripper, name => {
+      if not values.is_empty() { values.add(", ") }
+      values.add("{pattern.kind}={name}")
+    })
   }
 
-  if gap_has_room { :in_gap } else { :whole(@line_stripper.strip_line(line)) }
+  if values.is_empty() { none } else { values }
 }
 
 // A line has lost any white space at its end, which `text` may ask for.

@@ -1,29 +1,57 @@
 // Reads scores, and remembers the best that the bot has had.
 part scores_laws
 
+import ./patterns { Pattern }
+
 const most_digits = 18
 const digits = ascii_set("0123456789")
+const spaces = ascii_set_where(byte => byte.is_space())
 
 // A number that the game keeps, such as the score 1200 or the gold 3.
 pub data Score { kind: Text, value: Int }
 
-// Returns the size of the whole number that `text` begins with, which may have commas between its
-// thousands.
-pub fn number_size(text: Str) -> Size? {
-  start = if text.starts_with("-") { 1 } else { 0 }
-  var end = text.skip(start, digits)
-  if end == start { return none }
-  while text.get(end) == ',' and text.skip(end + 1, digits) == end + 4 { end += 4 }
-  end
+// Returns every score that `line` gives, from left to right. Nothing is stripped, since a score may
+// look like a stamp.
+pub fn scores_in(line: Str, pattern: Pattern) -> List<Score> {
+  var given = List<Score>(), from = 0, number_start = 0
+  text = pattern.text_to_search(line) else return given
+  while pattern.hole_start(text, from) is some(start) {
+    // Each space in a row may start a hole, so this never goes back over one.
+    number_start = text.skip(max(start, number_start), spaces)
+    var number = leading_number(text[number_start..])
+
+    // A hole can't end inside its number, or in the white space before that.
+    least_end = if number is some(found) { number_start + found.size } else { start }
+    end = pattern.hole_end(text, least_end) else break
+
+    // But one that ends before a digit can cut `1,2005` to `1,200`, which is a longer number.
+    if text.get(end) is some('0'..='9') { number = leading_number(text[number_start..end]) }
+    if number?.value is some(value) { given.push(Score { kind: pattern.kind, value }) }
+    from = end + pattern.after.size
+  }
+
+  given
 }
 
-// Returns the whole number that `text` begins with, unless it has too many digits.
-pub fn leading_number(text: Str) -> Int? {
-  size = try number_size(text)
-  written = text[..size].trim_prefix("-").replace(",", "")
-  if written.size > most_digits { return none }
-  magnitude = written.parse_digits(10) else panic("18 digits fit in an Int")
-  if text.starts_with("-") { -magnitude } else { magnitude }
+// A whole number that's written in `size` bytes. It has no value if it has too many digits.
+type Number { size: Size, value: Int? }
+
+// Reads the number that `text` begins with, which may have commas between its thousands.
+fn leading_number(text: Str) -> Number? {
+  start = if text.starts_with("-") { 1 } else { 0 }
+  var size = text.skip(start, digits)
+  if size == start { return none }
+  while text.get(size) == ',' and text.skip(size + 1, digits) == size + 4 { size += 4 }
+
+  var magnitude = 0, digit_count = 0
+  for byte in text.bytes[start..size] {
+    digit = byte.to_digit(10) else continue
+    digit_count += 1
+    if digit_count > most_digits { return Number { size, value: none } }
+    magnitude = 10 * magnitude + digit
+  }
+
+  Number { size, value: if start == 0 { magnitude } else { -magnitude } }
 }
 
 pub spec fn has_reached(earlier: [Score], score: Score) -> Bool {

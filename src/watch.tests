@@ -1,7 +1,7 @@
 import random
 import sim
 import ./monitor { Monitor }
-import ./progress { Pattern }
+import ./patterns { Pattern }
 import ./reading { Reader }
 
 const strict = Rules {
