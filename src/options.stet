@@ -3,6 +3,7 @@ import cli
 import unix
 import ./monitor { Monitor }
 import ./patterns { Pattern }
+import ./progress
 import ./reading { Reader }
 import ./saving
 import ./stamps
@@ -98,5 +99,14 @@ pub fn Options.monitor(self) -> Monitor {
     state_gap: if @state.is_empty() { 0 } else { @state_gap else usual_gap },
   }
 
-  Monitor.new(rules, Reader.new(@strip, @counter, @progress, @score, @state, @ignore))
+  settings = reading.Settings {
+    strip: @strip,
+    counter_labels: @counter,
+    progress_patterns: if @progress.is_empty() { [progress.usual_pattern()] } else { @progress },
+    score_patterns: @score,
+    state_patterns: @state,
+    ignored: @ignore,
+  }
+
+  Monitor.new(rules, Reader.new(settings))
 }

@@ -1,6 +1,6 @@
 fn is_ignored(text: Text, line: Str) -> Bool {
-  Reader.new(:counters, [], [], [], [], ["unused", text]).role_of(line, gap_has_room: false)
-    is :ignored
+  reader = Reader.new(Settings { ignored: ["unused", text] })
+  reader.role_of(line, gap_has_room: false) is :ignored
 }
 
 test "an ignored text is plain, in the same case, and found before any stripping" {
@@ -18,7 +18,8 @@ expect not is_ignored(" dbg", "dbg")
 
 fn role(patterns: [Text], line: Str, level: stamps.Level = :counters) -> Role {
   parsed = patterns.map(pattern => Pattern.read(pattern) else panic("the pattern is valid"))
-  Reader.new(level, [], [], [], parsed, ["DEBUG"]).role_of(line, gap_has_room: true)
+  reader = Reader.new(Settings { strip: level, state_patterns: parsed, ignored: ["DEBUG"] })
+  reader.role_of(line, gap_has_room: true)
 }
 
 test "a state is in the order of the patterns, and then from left to right" {

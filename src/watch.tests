@@ -2,7 +2,7 @@ import random
 import sim
 import ./monitor { Monitor }
 import ./patterns { Pattern }
-import ./reading { Reader }
+import ./reading { Reader, Settings }
 
 const strict = Rules {
   repeats: 3,
@@ -40,7 +40,8 @@ fn letters_of(texts: [Text]) -> Text { texts.map(text => copy text.last_bytes(1)
 fn judge(letters: Str, rules: Rules = strict) -> Text {
   pattern = Pattern.read(`room={room} `) else panic("the pattern is valid")
   scoring = Pattern.read(`score={score}`) else panic("the pattern is valid")
-  var monitor = Monitor.new(rules, Reader.new(:counters, [], [], [scoring], [pattern], ["log"]))
+  settings = Settings { score_patterns: [scoring], state_patterns: [pattern], ignored: ["log"] }
+  var monitor = Monitor.new(rules, Reader.new(settings))
   start = Clock.monotonic()
   for at, byte in letters.bytes {
     if monitor.feed("{line_for(Char(byte))}\n", start + 1s * at) is some(verdict) {
