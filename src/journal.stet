@@ -32,10 +32,9 @@ pub fn Observation.state(self) -> Str? {
   }
 }
 
-// New progress. A score is given as an item whose name is its number.
-pub data Gain { item: Item, line_number: Int }
-
-fn as_item(score: Score) -> Item { Item { kind: score.kind, name: "{score.value}" } }
+// New progress, and the line that declared it.
+pub data Gain { what: Gained, line_number: Int }
+pub type Gained = item(Item) | score(Score)
 
 pub type Novelty = progress | skipped | unfamiliar | familiar
 
@@ -106,10 +105,10 @@ pub spec fn is_last_gain(gain: Gain?, log: [Observation]) -> Bool {
   seen = log.last() else return gain is none
   earlier = log[..log.size - 1]
   if not is_progress(earlier, seen) { return is_last_gain(gain, earlier) }
-  Gain { item, line_number } = gain else return false
+  Gain { what, line_number } = gain else return false
   line_number == seen.line.number and match scores.last_new_best(scores_of(earlier), seen.scores) {
-    some(score) => item.kind == score.kind and item.name == "{score.value}"
-    none => seen.items.has(item) and not has_gained(earlier, item)
+    some(score) => what == :score(score)
+    none => what is :item(item) and seen.items.has(item) and not has_gained(earlier, item)
   }
 }
 
@@ -158,10 +157,12 @@ pub fn Journal.record(edit self, seen: Observation) -> Novelty {
 
   // Most lines have no score, and the call alone would slow them down.
   new_best = if seen.scores.is_empty() { none } else { @scoreboard.add(seen.scores) }
-  if (new_best.map(as_item) else new_item) is some(item) {
-    @last_gain = Gain { item, line_number: seen.line.number }
-    return :progress
+  what: Gained = match (new_best, new_item) {
+    (some(score), _) => :score(score)
+    (none, some(item)) => :item(item)
+    (none, none) => return novelty
   }
 
-  novelty
+  @last_gain = Gain { what, line_number: seen.line.number }
+  :progress
 }

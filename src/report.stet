@@ -37,8 +37,12 @@ fn skipped(count: Int) -> Text {
 
 fn last_progress(last_gain: Gain?) -> Text {
   gain = last_gain else return "It never declared any progress.\n"
-  name = printable(gain.item.name)
-  "Its last new progress was {gain.item.kind} \"{name}\", at line {gain.line_number}.\n"
+  what = match gain.what {
+    :item(item) => "{item.kind} \"{printable(item.name)}\""
+    :score(score) => "{score.kind} \"{score.value}\""
+  }
+
+  "Its last new progress was {what}, at line {gain.line_number}.\n"
 }
 
 fn way_in(entry: Entry) -> Text {
