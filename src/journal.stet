@@ -127,21 +127,21 @@ pub type Journal {
   claim @memory.history == states_of(@log)
   claim @transcript.log == @log
 
-pub fn Journal.new(memory: Size, reach: Int, context: Size) -> Journal {
-  require reach >= 1
+pub fn Journal.new(memory: Size, most_marks: Int, context: Size) -> Journal {
+  require most_marks >= 1
 
   Journal {
     memory: familiar.Memory.new(memory),
     collection: progress.Collection.new(),
     scoreboard: Scoreboard.new(),
-    transcript: Transcript.new(reach, context),
+    transcript: Transcript.new(most_marks, context),
   }
 }
 
 pub fn Journal.record(edit self, seen: Observation) -> Novelty {
   claim result == novelty_of(old @log, seen, @memory.span)
   claim @log == old @log + [seen]
-  claim @transcript.reach == old @transcript.reach
+  claim @transcript.most_marks == old @transcript.most_marks
     and @transcript.context == old @transcript.context
   claim @memory.span == old @memory.span
 

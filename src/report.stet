@@ -1,17 +1,16 @@
 // Words a verdict for the person who reads it in the morning.
 import printf
 import ./journal { Gain }
-import ./transcript { Entry }
 import ./verdicts { Verdict }
 
 const most_states_shown = 10
 
 pub fn describe(verdict: Verdict) -> Text {
   // It gives the verdict's own line numbers, and its way in.
-  claim result.contains("(lines {verdict.entry.line_number} to {verdict.line_number})")
-  claim result.contains(way_in(verdict.entry))
+  claim result.contains("(lines {verdict.first_line_number} to {verdict.last_line_number})")
+  claim result.contains(way_in(verdict))
 
-  span = "lines {verdict.entry.line_number} to {verdict.line_number}"
+  span = "lines {verdict.first_line_number} to {verdict.last_line_number}"
   (headline, details) = match verdict.finding {
     :exact(found) => (
       "exact loop of {found.cycle.size.with_noun("line", "lines")}, repeated {found.laps} times",
@@ -24,7 +23,7 @@ pub fn describe(verdict: Verdict) -> Text {
   }
 
   remarks = skipped(verdict.skipped_count) + last_progress(verdict.last_gain)
-  "circles: {headline} ({span})\n{remarks}\n{way_in(verdict.entry)}\n{details}"
+  "circles: {headline} ({span})\n{remarks}\n{way_in(verdict)}\n{details}"
 }
 
 fn skipped(count: Int) -> Text {
@@ -45,16 +44,16 @@ fn last_progress(last_gain: Gain?) -> Text {
   "Its last new progress was {what}, at line {gain.line_number}.\n"
 }
 
-fn way_in(entry: Entry) -> Text {
+fn way_in(verdict: Verdict) -> Text {
   // Each line of the way in is shown once and in order, beside its own number.
   claim result
     == "How it got there:\n".bytes
-      + entry.lead_in.flat_map(line => row("{line.number}", line.text).into_bytes())
-      + row("{entry.line_number}", "(the repetition begins)").bytes
+      + verdict.way_in.flat_map(line => row("{line.number}", line.text).into_bytes())
+      + row("{verdict.first_line_number}", "(the repetition begins)").bytes
 
   var text = "How it got there:\n"
-  for line in entry.lead_in { text += row("{line.number}", line.text) }
-  text + row("{entry.line_number}", "(the repetition begins)")
+  for line in verdict.way_in { text += row("{line.number}", line.text) }
+  text + row("{verdict.first_line_number}", "(the repetition begins)")
 }
 
 fn most_visited(visits: Map<Text, Int>) -> Text {

@@ -1,5 +1,5 @@
-// Keeps the latest lines, in a form that's copied in constant time however many there are. Every
-// repetition needs a copy as it begins, and hardly any is ever read.
+// Keeps the latest lines for a way in, in a form that's copied in constant time however many there
+// are. Every repetition needs a copy as it begins, and hardly any is ever read.
 import ./lines { Line }
 
 // Lines from the newest back. Copies of a chain share its links.
@@ -17,26 +17,26 @@ pub spec fn last_lines(all: [Line], count: Int) -> [Line] {
 
 // A shared chain can't lose its oldest link. So there are two, and a full `newer` replaces `older`.
 pub type Trail {
-  pub readonly span: Size,  // How many lines back it reaches.
+  pub readonly context: Size,  // How many lines it gives back.
   older: Chain = :empty,
   newer: Chain = :empty,
   newer_size: Size = 0,
   pub readonly history: ProofOnly<List<Line>> = proof_only([]),
 }
-  claim @newer_size <= min(@span, @history.size)
+  claim @newer_size <= min(@context, @history.size)
   claim lines_of(@newer) == last_lines(@history, @newer_size)
-  claim lines_of(@older) == last_lines(@history[..@history.size - @newer_size], @span)
+  claim lines_of(@older) == last_lines(@history[..@history.size - @newer_size], @context)
   // What's kept doesn't grow with the number of lines.
-  claim lines_of(@older).size + lines_of(@newer).size <= 2 * @span
+  claim lines_of(@older).size + lines_of(@newer).size <= 2 * @context
 
-pub fn Trail.new(span: Size) -> Trail { Trail { span } }
+pub fn Trail.new(context: Size) -> Trail { Trail { context } }
 
 pub fn Trail.push(edit self, line: Line) {
-  claim @history == old @history + [line] and @span == old @span
+  claim @history == old @history + [line] and @context == old @context
 
   @history = proof_only(@history + [line])
-  if @span == 0 { return }
-  if @newer_size == @span {
+  if @context == 0 { return }
+  if @newer_size == @context {
     @older = replace(edit @newer, :empty)
     @newer_size = 0
   }
@@ -45,11 +45,12 @@ pub fn Trail.push(edit self, line: Line) {
   @newer_size += 1
 }
 
-// Returns the last `span` lines, oldest first.
+// Returns the last `context` lines, oldest first. This takes time for each, so it's left until
+// there's a verdict.
 pub fn Trail.lines(self) -> List<Line> {
-  claim result == last_lines(@history, @span)
+  claim result == last_lines(@history, @context)
 
-  latest(@older, @span - @newer_size) + latest(@newer, @newer_size)
+  latest(@older, @context - @newer_size) + latest(@newer, @newer_size)
 }
 
 fn latest(chain: Chain, count: Size) -> List<Line> {

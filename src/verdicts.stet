@@ -5,9 +5,10 @@ part verdicts_laws, verdicts_liveness
 
 import ./cycles
 import ./journal { Gain, Observation, compared, scores_of, through }
+import ./lines { Line }
 import ./progress { Item }
 import ./scores
-import ./transcript { Entry }
+import ./transcript
 
 pub type Repeats = Int where 2 <= it <= 1 << 56
 pub type Count = Int where 1 <= it <= 1 << 56  // As a Size, its help would give two minimums.
@@ -27,12 +28,13 @@ pub data Wandering { line_count: Size, visits: Map<Text, Int> }
 
 pub type Finding = exact(cycles.Loop) | wandering(Wandering)
 
-// `line_number` is that of the line that the verdict came with, and `skipped_count` is how many
-// lines were skipped between the entry and that one.
+// The repetition runs from its first line to the one that the verdict came with, and
+// `skipped_count` is how many lines were skipped between those.
 pub data Verdict {
   finding: Finding,
-  entry: Entry,
-  line_number: Int,
+  way_in: List<Line>,
+  first_line_number: Int,
+  last_line_number: Int,
   skipped_count: Int,
   last_gain: Gain?,
 }
@@ -60,12 +62,13 @@ pub spec fn is_true(verdict: Verdict, log: [Observation], rules: Rules) -> Bool 
     :wandering(found) => (is_true_wandering(found, log, rules), found.line_count)
   }
 
-  first = compared(log).size - line_count
+  first = compared(log).get(compared(log).size - line_count) else return false
   is_found
     and ends_compared(log)
-    and transcript.is_way_in(verdict.entry, log, first, rules.context)
-    and verdict.skipped_count == log[compared(log)[first].position..].size - line_count
-    and verdict.line_number == log[log.size - 1].line.number
+    and transcript.is_way_in(verdict.way_in, log, first.position, rules.context)
+    and verdict.first_line_number == log[first.position].line.number
+    and verdict.last_line_number == log[log.size - 1].line.number
+    and verdict.skipped_count == log[first.position..].size - line_count
     and journal.is_last_gain(verdict.last_gain, log)
 }
 

@@ -16,7 +16,7 @@ pub type Watch { pub readonly rules: Rules, past: Journal, stretch: Stretch }
 
 spec fn is_kept_by(past: Journal, rules: Rules) -> Bool {
   past.memory.span == rules.memory
-    and past.transcript.reach == 2 * rules.longest_loop
+    and past.transcript.most_marks == 2 * rules.longest_loop
     and past.transcript.context == rules.context
 }
 
@@ -125,8 +125,9 @@ pub fn Watch.observe(edit self, seen: Observation) -> Verdict? {
   skipped_count = @past.transcript.skipped_count - start.skipped_before
   Verdict {
     finding,
-    entry: start.entry(),
-    line_number: seen.line.number,
+    way_in: start.way_in.lines(),
+    first_line_number: start.line_number,
+    last_line_number: seen.line.number,
     skipped_count,
     last_gain: @past.last_gain,
   }

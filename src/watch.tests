@@ -61,9 +61,10 @@ fn summary(verdict: Verdict) -> Text {
     }
   }
 
-  lead_in = letters_of(verdict.entry.lead_in.map(line => line.text))
+  way_in = letters_of(verdict.way_in.map(line => line.text))
   skipped = if verdict.skipped_count == 0 { "" } else { ", skipping {verdict.skipped_count}" }
-  "{finding} at {verdict.entry.line_number}-{verdict.line_number} after '{lead_in}'{skipped}"
+  span = "{verdict.first_line_number}-{verdict.last_line_number}"
+  "{finding} at {span} after '{way_in}'{skipped}"
 }
 
 test "a loop is reported at its last allowed lap, with the way in" {
@@ -200,10 +201,10 @@ fn plain_is_compared(earlier: Str, letter: u8, state_gap: Int) -> Bool {
 
 fn plain_span(output: Str, places: [Int]) -> Text {
   (start, end) = (places[0], places[places.size - 1] + 1)
-  lead_in =
+  way_in =
     output.bytes[..start].filter(byte => byte != ' ' and not ignored_letters.has(byte)).utf8_lossy()
   skipped_count = output[start..end].replace(" ", "").size - places.size
-  span = "at {start + 1}-{end} after '{lead_in.last_bytes(2)}'"
+  span = "at {start + 1}-{end} after '{way_in.last_bytes(2)}'"
   if skipped_count > 0 { "{span}, skipping {skipped_count}" } else { span }
 }
 
