@@ -1,5 +1,6 @@
 // The patterns of --progress, --state and --score, and where they match in a line.
 import ./stamps
+import ./words
 
 // Written as in `You take the {item}.` The braces are its *hole*, and the word in them is the
 // `kind` of thing that fills it. One that `is_deniable` doesn't match straight after the word "no".
@@ -60,7 +61,7 @@ pub fn Pattern.hole_start(self, text: Str, from: Int) -> Int? {
   var rest = text[from..]
   loop {
     at = try rest.find_bytes(@before)
-    is_denied = @is_deniable and stamps.ends_with_word(rest[..at].trim_end_chars(word_gaps), "no")
+    is_denied = @is_deniable and words.ends_with_word(rest[..at].trim_end_chars(word_gaps), "no")
     rest = rest[at + @before.size..]
     if not is_denied { return text.size - rest.size }
   }
