@@ -280,10 +280,10 @@ test "a line that's printed just as a pattern says is progress" {
   })
 }
 
-test "a rising score is progress even when numbers are stripped, and a regained one isn't" {
-  (scores, expected) = each((99, 0), (3, 124))
-  with_bot(playing(List.filled_by(60, at => "score={at % scores}")), () => {
-    process = start_command(`--strip numbers --progress score={score} bot`)
+test "a numbered item is new even when numbers are stripped, and a regained one isn't" {
+  (level_count, expected) = each((99, 0), (3, 124))
+  with_bot(playing(List.filled_by(60, at => "level={at % level_count}")), () => {
+    process = start_command(`--strip numbers --progress level={level} bot`)
     expect process.wait_for_exit(25h) == expected
   })
 }
@@ -291,8 +291,11 @@ test "a rising score is progress even when numbers are stripped, and a regained 
 // Returns the result for a bot that prints these lines at once, and then exits.
 fn replayed(options: Str, lines: [Text], repeats: Int = 3) -> CommandResult {
   output = lines.join("\n") + "\n"
-  Exec.register(this_program, Script { steps: [:stderr("\n"), :stdout(output)] })
-  result = run_command("--repeats {repeats} --patience 0s {options} bot")
+  var result = CommandResult {}
+  with_bot(Script { steps: [:stdout(output)] }, () => {
+    result = run_command("--repeats {repeats} --patience 0s {options} bot")
+  })
+
   expect result.stdout == output
   result
 }
@@ -300,14 +303,12 @@ fn replayed(options: Str, lines: [Text], repeats: Int = 3) -> CommandResult {
 test "each round or step is new progress" {
   rounds = List.filled_by(6, at => "PROGRESS: round {at + 1}")
   steps = List.filled_by(6, at => "PROGRESS: step {at + 1}/10 [20:33:0{at + 1}]")
-  with_bot(Script {}, () => { expect replayed("", rounds + steps).exit_code == 0 })
+  expect replayed("", rounds + steps).exit_code == 0
 }
 
 test "a round that's regained buys no time" {
-  with_bot(Script {}, () => {
-    result = replayed("", List.filled_by(5, at => "PROGRESS: round {at % 2 + 1}"))
-    expect result.exit_code == 124 and result.stderr.contains(`item "round 2", at line 2.`)
-  })
+  result = replayed("", List.filled_by(5, at => "PROGRESS: round {at % 2 + 1}"))
+  expect result.exit_code == 124 and result.stderr.contains(`item "round 2", at line 2.`)
 }
 
 test "a counter beside an item's name isn't progress" {
@@ -315,10 +316,8 @@ test "a counter beside an item's name isn't progress" {
     ("", List.filled_by(5, at => "PROGRESS: lamp (turn {at + 1})")),
     (`--progress 'Score: {score}'`, List.filled_by(5, at => "Score: 10  Moves: {at + 57}")),
   )
-  with_bot(Script {}, () => {
-    result = replayed(options, lines)
-    expect result.exit_code == 124 and result.stderr.contains("(lines 2 to 4)")
-  })
+  result = replayed(options, lines)
+  expect result.exit_code == 124 and result.stderr.contains("(lines 2 to 4)")
 }
 
 test "a bot that says it's stuck has made no progress" {
@@ -327,75 +326,63 @@ test "a bot that says it's stuck has made no progress" {
     said
   })
 
-  with_bot(Script {}, () => {
-    result = replayed("--strip numbers", lines)
-    expect result.exit_code == 124 and result.stderr.contains("It never declared any progress.")
-  })
+  result = replayed("--strip numbers", lines)
+  expect result.exit_code == 124 and result.stderr.contains("It never declared any progress.")
 }
 
 test "a word that ends in 'no' denies nothing, and --progress matches anywhere" {
   keys = List.filled_by(6, at => "piano PROGRESS: key {at + 1}")
   laps = List.filled_by(4, at => "Hall\nAttic\nNO PROGRESS: {at + 17} turns")
-  with_bot(Script {}, () => {
-    expect replayed("--strip numbers", keys).exit_code == 0
-    expect replayed(`--strip numbers --progress 'PROGRESS: {item}'`, laps).exit_code == 0
-  })
+  expect replayed("--strip numbers", keys).exit_code == 0
+  expect replayed(`--strip numbers --progress 'PROGRESS: {item}'`, laps).exit_code == 0
 }
 
 test "with --strip numbers, signs don't hide a loop" {
   rooms = words("Hall Cave")
   rewards = words("-0.31 0.12 0.40 -0.07 +0.05 -1")
   lines = List.filled_by(6, at => "{rooms[at % 2]} reward={rewards[at]}")
-  with_bot(Script {}, () => {
-    result = replayed("--strip numbers", lines)
-    expect result.exit_code == 124
-    expect result.stderr.contains("""
-      exact loop of 2 lines, repeated 3 times (lines 1 to 6)
-      It never declared any progress.
+  result = replayed("--strip numbers", lines)
+  expect result.exit_code == 124
+  expect result.stderr.contains("""
+    exact loop of 2 lines, repeated 3 times (lines 1 to 6)
+    It never declared any progress.
 
-      How it got there:
-             1  (the repetition begins)
+    How it got there:
+           1  (the repetition begins)
 
-      The loop:
-                Hall reward=<n>
-                Cave reward=<n>
-      """)
-  })
+    The loop:
+              Hall reward=<n>
+              Cave reward=<n>
+    """)
 }
 
 test "a hyphen after a letter isn't a sign" {
   output = "-1 wing A-1\n2 wing A2\n3 wing A-3\n-4 wing A4\n+5 wing A-5\n6 wing A6"
-  with_bot(Script {}, () => {
-    result = replayed("--strip numbers", [output])
-    expect result.exit_code == 124
-    expect result.stderr.contains("exact loop of 2 lines, repeated 3 times (lines 1 to 6)")
-  })
+  result = replayed("--strip numbers", [output])
+  expect result.exit_code == 124
+  expect result.stderr.contains("exact loop of 2 lines, repeated 3 times (lines 1 to 6)")
 }
 
 test "items and states keep their signs" {
   output = "PROGRESS: floor 1\nPROGRESS: floor -1" + "\nx=1 Hall\nx=-1 Hall".repeat(3)
-  with_bot(Script {}, () => {
-    result = replayed(`--strip numbers --state 'x={x} '`, [output])
-    expect result.exit_code == 124
-    expect result.stderr.contains("""
-      exact loop of 2 lines, repeated 3 times (lines 3 to 8)
-      Its last new progress was item "floor -1", at line 2.
-      """)
-  })
+  result = replayed(`--strip numbers --state 'x={x} '`, [output])
+  expect result.exit_code == 124
+  expect result.stderr.contains("""
+    exact loop of 2 lines, repeated 3 times (lines 3 to 8)
+    Its last new progress was item "floor -1", at line 2.
+    """)
 }
 
 test "ignored lines don't hide a loop" {
   output = "Hall\nAttic\nstats: 1 nodes\nHall\n\nstats: 2 nodes\nAttic\nHall\nAttic"
-  with_bot(Script {}, () => {
-    expect replayed("", [output]).exit_code == 0
-    result = replayed("--ignore stats:", [output])
-    expect result.exit_code == 124
-    expect result.stderr.contains("""
-      exact loop of 2 lines, repeated 3 times (lines 1 to 9)
-      Skipped in that span: 2 lines.
-      It never declared any progress.
-      """)
-  })
+  expect replayed("", [output]).exit_code == 0
+  result = replayed("--ignore stats:", [output])
+  expect result.exit_code == 124
+  expect result.stderr.contains("""
+    exact loop of 2 lines, repeated 3 times (lines 1 to 9)
+    Skipped in that span: 2 lines.
+    It never declared any progress.
+    """)
 }
 
 test "each redraw in the span counts as skipped, and no blank line or line outside it does" {
@@ -404,18 +391,14 @@ test "each redraw in the span counts as skipped, and no blank line or line outsi
     ("wait", "Skipped in that span: 1 line.\n"),
     ("wait |\rwait /\r\rwait -\r", "Skipped in that span: 3 lines.\n"),
   )
-  with_bot(Script {}, () => {
-    result = replayed("--ignore wait", ["wait", "Hall", inside, "Hall", "Hall", "wait"])
-    expect result.stderr.contains("(lines 2 to 5)\n{remark}It never")
-  })
+  result = replayed("--ignore wait", ["wait", "Hall", inside, "Hall", "Hall", "wait"])
+  expect result.stderr.contains("(lines 2 to 5)\n{remark}It never")
 }
 
 test "an ignored spinner isn't a loop, even in color" {
   word = each("thinking", "\u{1b}[1mthink\u{1b}[ming")
   lines: List<Text> = ["Hall", "{word} |\r{word} /\r".repeat(6), "Attic"]
-  with_bot(Script {}, () => {
-    expect replayed("--ignore thinking --wander 3", lines).exit_code == 0
-  })
+  expect replayed("--ignore thinking --wander 3", lines).exit_code == 0
 }
 
 test "patience runs on through ignored lines, but no verdict comes with one" {
@@ -430,71 +413,59 @@ test "patience runs on through ignored lines, but no verdict comes with one" {
 
 test "a line is compared by its values alone" {
   lines = List.filled_by(4, at => "[{at + 1}/90] HP {max(4 - at, 3)} in the Hall.")
-  with_bot(Script {}, () => {
-    result = replayed(`--state 'in the {room}.' --state 'HP {hp} '`, lines)
-    expect result.exit_code == 124
-    expect result.stderr.contains(
-      "2  (the repetition begins)\n\nThe loop:\n          room=Hall, hp=3\n"
-    )
-  })
+  result = replayed(`--state 'in the {room}.' --state 'HP {hp} '`, lines)
+  expect result.exit_code == 124
+  expect result.stderr.contains(
+    "2  (the repetition begins)\n\nThe loop:\n          room=Hall, hp=3\n"
+  )
 }
 
 test "a state keeps a place that reads as a counter" {
   lines = List.filled_by(6, at => "move {at + 1}, 4")
-  with_bot(Script {}, () => {
-    expect replayed("", lines).exit_code == 124
-    expect replayed(`--state 'move {place}'`, lines).exit_code == 0
-  })
+  expect replayed("", lines).exit_code == 124
+  expect replayed(`--state 'move {place}'`, lines).exit_code == 0
 }
 
 test "a new item on a skipped line resets the allowance, and a regained one doesn't" {
   output = "room=Hall\nroom=Hall\nPROGRESS: rope\nroom=Hall\nroom=Hall\nlog: PROGRESS: lamp\n"
     + "room=Hall\nlog: PROGRESS: rope\nroom=Hall\nPROGRESS: lamp\nroom=Hall"
-  with_bot(Script {}, () => {
-    result = replayed(`--state room={room} --ignore log:`, [output])
-    expect result.exit_code == 124
-    expect result.stderr.contains("""
-      repeated 3 times (lines 7 to 11)
-      Skipped in that span: 2 lines.
-      Its last new progress was item "lamp", at line 6.
-      """)
-  })
+  result = replayed(`--state room={room} --ignore log:`, [output])
+  expect result.exit_code == 124
+  expect result.stderr.contains("""
+    repeated 3 times (lines 7 to 11)
+    Skipped in that span: 2 lines.
+    Its last new progress was item "lamp", at line 6.
+    """)
 }
 
 test "past the gap, lines are compared whole until one has a value" {
   output = "No way.\n".repeat(4)
     + "room=Hall\nNo way.\nstats: 1 nodes\nNo way.\nNo way.\nstats: 2 nodes\nNo way.\nNo way."
-  with_bot(Script {}, () => {
-    result = replayed(`--state room={room} --state-gap 2 --ignore stats:`, [output])
-    expect result.exit_code == 124
-    expect result.stderr.contains("""
-      exact loop of 1 line, repeated 3 times (lines 9 to 12)
-      Skipped in that span: 1 line.
-      """)
-  })
+  result = replayed(`--state room={room} --state-gap 2 --ignore stats:`, [output])
+  expect result.exit_code == 124
+  expect result.stderr.contains("""
+    exact loop of 1 line, repeated 3 times (lines 9 to 12)
+    Skipped in that span: 1 line.
+    """)
 }
 
 test "a mistyped pattern only puts off the verdict by the gap, which progress doesn't restart" {
   (option, span) =
     each(("", "201 to 203"), ("--state-gap 5", "6 to 8"), ("--state-gap 0", "3 to 5"))
-  with_bot(Script {}, () => {
-    result =
-      replayed("--state rom=\{room} {option}", words("Gate PROGRESS:lamp" + " Hall".repeat(201)))
-    expect result.exit_code == 124 and result.stderr.contains("(lines {span})\nIts last")
-  })
+  result =
+    replayed("--state rom=\{room} {option}", words("Gate PROGRESS:lamp" + " Hall".repeat(201)))
+  expect result.exit_code == 124 and result.stderr.contains("(lines {span})\nIts last")
 }
 
 test "wandering and the memory count compared lines only" {
   lines = words("room=A room=B Wind. Rain. Fog. room=A Snow. room=A room=B Hail. Sun. room=A")
-  with_bot(Script {}, () => {
-    result = replayed(`--state room={room} --wander 4 --memory 3`, lines)
-    expect result.exit_code == 123
-    expect result.stderr.contains("""
-      wandering among 2 familiar states (lines 6 to 12)
-      Skipped in that span: 3 lines.
-      """)
-    expect result.stderr.contains("3x  room=A\n      1x  room=B\n")
-  })
+  result = replayed(`--state room={room} --wander 4 --memory 3`, lines)
+  expect result.exit_code == 123
+  expect result.stderr.contains("""
+    wandering among 2 familiar states (lines 6 to 12)
+    Skipped in that span: 3 lines.
+    """)
+  expect result.stderr.contains("3x  room=A\n      1x  room=B\n")
 }
 
 test "the way in has lines with no value, and no ignored ones" {
@@ -510,51 +481,45 @@ test "the way in has lines with no value, and no ignored ones" {
     room=Hall reward=-0.05
     room=Attic reward=-0.06
     """
-  with_bot(Script {}, () => {
-    result = replayed(`--state 'room={room} ' --ignore DEBUG --context 2`, [output])
-    expect result.exit_code == 124
-    expect result.stderr.contains("""
-      (lines 4 to 10)
-      Skipped in that span: 1 line.
-      It never declared any progress.
+  result = replayed(`--state 'room={room} ' --ignore DEBUG --context 2`, [output])
+  expect result.exit_code == 124
+  expect result.stderr.contains("""
+    (lines 4 to 10)
+    Skipped in that span: 1 line.
+    It never declared any progress.
 
-      How it got there:
-             1  room=Gallery reward=0.50
-             2  The bridge collapses behind you.
-             4  (the repetition begins)
+    How it got there:
+           1  room=Gallery reward=0.50
+           2  The bridge collapses behind you.
+           4  (the repetition begins)
 
-      The loop:
-                room=Hall
-                room=Attic
-      """)
-  })
+    The loop:
+              room=Hall
+              room=Attic
+    """)
 }
 
 test "the way in outlasts any number of skipped lines" {
   lap = "room=Hall\n" + "Wind.\nDEBUG\n".repeat(150)
-  with_bot(Script {}, () => {
-    options = `--state room={room} --ignore DEBUG --context 2 --longest-loop 1`
-    result = replayed(options, ["Gate\nBridge\nCrash!", "DEBUG\n".repeat(99), lap.repeat(3)])
-    expect result.stderr.contains("Skipped in that span: 600 lines.\n")
-    expect result.stderr.contains("there:\n       2  Bridge\n       3  Crash!\n     104  (the")
-  })
+  options = `--state room={room} --ignore DEBUG --context 2 --longest-loop 1`
+  result = replayed(options, ["Gate\nBridge\nCrash!", "DEBUG\n".repeat(99), lap.repeat(3)])
+  expect result.stderr.contains("Skipped in that span: 600 lines.\n")
+  expect result.stderr.contains("there:\n       2  Bridge\n       3  Crash!\n     104  (the")
 }
 
 test "a way in that's shorter than --context starts at the first line" {
   exploring = List.filled_by(5, at => "Room {at + 1}\nNothing here.").join("\n")
-  with_bot(Script {}, () => {
-    result = replayed("--context 50000", [exploring, "Room 6" + "\nHall\nCave".repeat(3)])
-    expect result.exit_code == 124
-    expect result.stderr.contains("""
-      (lines 12 to 17)
-      It never declared any progress.
+  result = replayed("--context 50000", [exploring, "Room 6" + "\nHall\nCave".repeat(3)])
+  expect result.exit_code == 124
+  expect result.stderr.contains("""
+    (lines 12 to 17)
+    It never declared any progress.
 
-      How it got there:
-             1  Room 1
-             2  Nothing here.
-             3  Room 2
-      """)
-  })
+    How it got there:
+           1  Room 1
+           2  Nothing here.
+           3  Room 2
+    """)
 }
 
 const scoring = `--score 'Score: {score}'`
@@ -569,62 +534,52 @@ fn pacing(scores: Str) -> List<Text> {
 
 test "a score that falls, stays or only wins back lost points buys no time" {
   scores = each("2 1 0 -1 -2 -3", "5 5 5 5 5 5", "5 0 5 0 5 0", "10 4 8 2 6 0")
-  with_bot(Script {}, () => {
-    result = replayed("{by_room} {scoring}", pacing(scores))
-    expect result.exit_code == 124
-    expect result.stderr.contains("""
-      exact loop of 2 lines, repeated 3 times (lines 1 to 6)
-      It never declared any progress.
-      """)
-  })
+  result = replayed("{by_room} {scoring}", pacing(scores))
+  expect result.exit_code == 124
+  expect result.stderr.contains("""
+    exact loop of 2 lines, repeated 3 times (lines 1 to 6)
+    It never declared any progress.
+    """)
 }
 
 test "a score that goes up resets both allowances" {
   scores = words("-10 -9 0 9 10 990 1,000 1,200 1201 999999999999999998 999999999999999999")
-  with_bot(Script {}, () => {
-    lines = scores.map(score => "room=Hall Score: {score}")
-    expect replayed("--wander 1 {by_room} {scoring}", lines).exit_code == 0
-  })
+  lines = scores.map(score => "room=Hall Score: {score}")
+  expect replayed("--wander 1 {by_room} {scoring}", lines).exit_code == 0
 }
 
 test "a report gives a score as a plain number" {
   scores = words("005 005 015 015 015 015")
   lines = List.filled_by(6, at => "Hall  Score: {scores[at]}  Moves: {at + 1}")
-  with_bot(Script {}, () => {
-    result = replayed(scoring, lines)
-    expect result.exit_code == 124
-    expect result.stderr.contains("""
-      exact loop of 1 line, repeated 3 times (lines 4 to 6)
-      Its last new progress was score "15", at line 3.
-      """)
-  })
+  result = replayed(scoring, lines)
+  expect result.exit_code == 124
+  expect result.stderr.contains("""
+    exact loop of 1 line, repeated 3 times (lines 4 to 6)
+    Its last new progress was score "15", at line 3.
+    """)
 }
 
 test "scores are read from skipped lines too" {
   skipping = each("--ignore Score:", `--state H{room}`)
   output = "Score: 990\nHall\nHall\nScore: 1,200\nHall\nScore: 1,199\nHall\nHall"
-  with_bot(Script {}, () => {
-    result = replayed("{skipping} {scoring}", [output])
-    expect result.exit_code == 124
-    expect result.stderr.contains("""
-      exact loop of 1 line, repeated 3 times (lines 5 to 8)
-      Skipped in that span: 1 line.
-      Its last new progress was score "1200", at line 4.
-      """)
-  })
+  result = replayed("{skipping} {scoring}", [output])
+  expect result.exit_code == 124
+  expect result.stderr.contains("""
+    exact loop of 1 line, repeated 3 times (lines 5 to 8)
+    Skipped in that span: 1 line.
+    Its last new progress was score "1200", at line 4.
+    """)
 }
 
 test "each kind of score is followed separately, and taken after the line's items" {
   output = "Gold: 1 Score: 100\nGold: 2 Score: 99 PROGRESS: coin\n"
     + "Gold: 2 Score: 98\nGold: 2 Score: 97\nGold: 2 Score: 96"
-  with_bot(Script {}, () => {
-    result = replayed(`--strip numbers --score 'Gold: {gold}' ` + scoring, [output])
-    expect result.exit_code == 124
-    expect result.stderr.contains("""
-      exact loop of 1 line, repeated 3 times (lines 3 to 5)
-      Its last new progress was gold "2", at line 2.
-      """)
-  })
+  result = replayed(`--strip numbers --score 'Gold: {gold}' ` + scoring, [output])
+  expect result.exit_code == 124
+  expect result.stderr.contains("""
+    exact loop of 1 line, repeated 3 times (lines 3 to 5)
+    Its last new progress was gold "2", at line 2.
+    """)
 }
 
 test "a report names the last progress, in the order of the options and then from left to right" {
@@ -635,10 +590,8 @@ test "a report names the last progress, in the order of the options and then fro
     (`--score 'c={c} '`, `item "lamp"`),
     (`--score 'c={c} ' --progress 'c={c} '`, `c "0"`),
   )
-  with_bot(Script {}, () => {
-    output = "a=1 b=1 c=1\nb=2 b=4 b=3 a=7 c=0 PROGRESS: lamp\nHall\nHall\nHall"
-    expect replayed(options, [output]).stderr.contains("progress was {named}, at line 2.")
-  })
+  output = "a=1 b=1 c=1\nb=2 b=4 b=3 a=7 c=0 PROGRESS: lamp\nHall\nHall\nHall"
+  expect replayed(options, [output]).stderr.contains("progress was {named}, at line 2.")
 }
 
 test "only a whole number is a score, and the default pattern still declares items" {
@@ -651,14 +604,12 @@ test "only a whole number is a score, and the default pattern still declares ite
     room=Hall Score: 1000000000000000000
     room=Attic Score: 10,2000
     """
-  with_bot(Script {}, () => {
-    result = replayed("--wander 4 {by_room} {scoring}", [output], repeats: 20)
-    expect result.exit_code == 123
-    expect result.stderr.contains("""
-      wandering among 2 familiar states (lines 4 to 7)
-      Its last new progress was item "lamp", at line 1.
-      """)
-  })
+  result = replayed("--wander 4 {by_room} {scoring}", [output], repeats: 20)
+  expect result.exit_code == 123
+  expect result.stderr.contains("""
+    wandering among 2 familiar states (lines 4 to 7)
+    Its last new progress was item "lamp", at line 1.
+    """)
 }
 
 test "a comma after the braces doesn't cut a score short, and is still required" {
@@ -670,15 +621,13 @@ test "a comma after the braces doesn't cut a score short, and is still required"
     room=Hall Score: 999, Moves: 2
     room=Hall Score: 2,000
     """
-  with_bot(Script {}, () => {
-    expect replayed(options, rising).exit_code == 0
-    result = replayed(options, [falling])
-    expect result.exit_code == 124
-    expect result.stderr.contains("""
-      exact loop of 1 line, repeated 3 times (lines 1 to 3)
-      It never declared any progress.
-      """)
-  })
+  expect replayed(options, rising).exit_code == 0
+  result = replayed(options, [falling])
+  expect result.exit_code == 124
+  expect result.stderr.contains("""
+    exact loop of 1 line, repeated 3 times (lines 1 to 3)
+    It never declared any progress.
+    """)
 }
 
 test "a space after the braces doesn't hide a padded score" {
@@ -691,20 +640,16 @@ test "a space after the braces doesn't hide a padded score" {
     room=Hall Score:   -5  Moves: 6
     room=Hall Score:   11  Moves: 7
     """
-  with_bot(Script {}, () => {
-    result = replayed(by_room + ` --score 'Score: {score} '`, [output])
-    expect result.exit_code == 124
-    expect result.stderr.contains("""
-      exact loop of 1 line, repeated 3 times (lines 5 to 7)
-      Its last new progress was score "11", at line 4.
-      """)
-  })
+  result = replayed(by_room + ` --score 'Score: {score} '`, [output])
+  expect result.exit_code == 124
+  expect result.stderr.contains("""
+    exact loop of 1 line, repeated 3 times (lines 5 to 7)
+    Its last new progress was score "11", at line 4.
+    """)
 }
 
 test "--score doesn't change how lines are compared" {
-  with_bot(Script {}, () => {
-    expect replayed(scoring, pacing("9 8 7 6 5 4")).exit_code == 0
-  })
+  expect replayed(scoring, pacing("9 8 7 6 5 4")).exit_code == 0
 }
 
 test "a malformed --score is a wrong option" {
