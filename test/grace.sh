@@ -1,6 +1,6 @@
 #!/bin/sh
 # Every process of a bot gets its --grace, whichever of them exits first.
-set -eu
+. "$(dirname "$0")/helpers.sh"
 
 cat > bot.py <<'PYTHON'
 import signal, time
@@ -12,16 +12,12 @@ time.sleep(0.3)
 open("cleaned_up", "w").close()
 PYTHON
 
-status=0
-complain() { echo "$*"; status=1; }
-
 stop() {
+  echo "$1"
   rm -f cleaned_up
-  code=0
-  timeout 60 "$PROGRAM" --repeats 2 --patience 0s --save-wait 10ms --grace 30s sh -c "$1" \
-    > out 2> err || code=$?
-  [ $code = 124 ] && grep -qF 'It was stopped.' err || complain "not stopped: $1"
-  [ -e cleaned_up ] || complain "no time to clean up: $1"
+  expect_exit 124 --repeats 2 --patience 0s --save-wait 10ms --grace 30s sh -c "$1"
+  expect_text err 'It was stopped.'
+  [ -e cleaned_up ] || fail 'it had no time to clean up'
 }
 
 for place in '' 'setsid -w'; do
@@ -39,11 +35,7 @@ for place in '' 'setsid -w'; do
   for ending in '0 exit 0' '3 exit 3' '137 kill -9 $$'; do
     rm -f log
     script="exec > >($place sh -c 'sleep 0.3; tee log'); seq 1000; ${ending#* }"
-    code=0
-    timeout 60 "$PROGRAM" --grace 30s bash -c "$script" > out 2> err || code=$?
-    [ $code = "${ending%% *}" ] || complain "exit code $code: $script"
-    cmp -s expected log && cmp -s expected out && [ ! -s err ] || complain "lost output: $script"
+    expect_exit "${ending%% *}" --grace 30s bash -c "$script"
+    cmp -s expected log && cmp -s expected out && [ ! -s err ] || fail "lost output: $script"
   done
 done
-
-exit $status

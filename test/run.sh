@@ -1,30 +1,6 @@
 #!/bin/sh
-# Tries the built program, $PROGRAM, on real processes. It runs in an empty folder.
-set -eu
-
-fail() { echo "$*"; cat err; exit 1; }
-
-# Runs the program, saves what it prints in the files out and err, and checks its exit code.
-expect_exit() {
-  expected_code=$1
-  shift
-  code=0
-  timeout 60 "$PROGRAM" "$@" > out 2> err || code=$?
-  [ "$code" = "$expected_code" ] || fail "$*: expected exit code $expected_code, but got $code"
-}
-
-expect_text() { grep -qF -- "$2" "$1" || fail "expected '$2' in $1"; }
-
-# Runs a command until it succeeds, for up to 20 seconds.
-eventually() {
-  for _ in $(seq 200); do
-    if "$@"; then return; fi
-    sleep 0.1
-  done
-  fail "it never became true that: $*"
-}
-
-is_gone() { ! kill -0 "$(cat "$1")" 2> /dev/null; }
+# How the built program starts, signals and stops real processes, and passes on their output.
+. "$(dirname "$0")/helpers.sh"
 
 echo 'Output passes through byte for byte, with errors in their place.'
 head -c 1000000 /dev/urandom > noise
@@ -118,9 +94,7 @@ expect_text night Attic
 echo 'A closed pipe ends the bot, and a full disk is reported.'
 timeout 60 "$PROGRAM" sh -c 'echo $$ > bot; exec seq 1000000000' | head -n 1 > out
 is_gone bot
-code=0
-"$PROGRAM" echo Hall > /dev/full 2> err || code=$?
-[ $code = 125 ] || fail "a full disk gave exit code $code"
+(output=/dev/full; expect_exit 125 echo Hall)
 expect_text err 'output was lost'
 
 echo 'A bot that buffers its output and never pauses is asked to save, and then stopped.'
