@@ -1,51 +1,25 @@
 #!/usr/bin/env python3
 # Once the bot has exited, the reader has no say in whether what it left finishes, up to 32 MiB.
-import itertools, os, random, subprocess, tempfile, time
-from readers import MIB, eventually, read_all, run_cases, socket_pair, terminal
+import itertools, os, random, subprocess, time
+from readers import MIB, Run, eventually, run_cases, seq, socket_pair, terminal
 
-KILLED = "circles: the bot left processes running, and they were killed\n"
-LOST = "circles: the bot's output was lost: a slow reader was holding those processes up\n"
+LEFTOVERS_KILLED = "circles: the bot left processes running, and they were killed\n"
+OUTPUT_LOST = "circles: the bot's output was lost: a slow reader was holding those processes up\n"
 
-class Run:
-    def __init__(self, options, bot, channel=os.pipe):
-        self.folder = tempfile.mkdtemp(dir=".")
-        self.output = b""
-        self.reader, far_end = channel()
-        self.circles = subprocess.Popen(
-            [os.environ["PROGRAM"], *options.split(), "bash", "-c", bot],
-            cwd=self.folder, stdout=far_end, stderr=subprocess.PIPE, text=True,
-        )
-        os.close(far_end)
-
-    def __enter__(self):
-        return self
-
-    def __exit__(self, *_):
-        self.circles.kill()
-
-    def file(self, name):
-        path = f"{self.folder}/{name}"
-        return open(path, "rb").read() if os.path.exists(path) else None
-
-    # Meanwhile it reads this much, up to fifty times a second.
-    def await_leftover(self, sip_bytes=0):
-        def is_gone():
-            if sip_bytes:
-                self.output += os.read(self.reader, sip_bytes)
-            return self.file("pid") and not os.path.exists(f"/proc/{int(self.file('pid'))}")
-        eventually(is_gone)
-
-    # Reads the rest of the output, and returns the exit code and the messages.
-    def finish(self):
-        self.output += read_all(self.reader)
-        return self.circles.wait(), self.circles.stderr.read()
+# Meanwhile it reads this much, up to fifty times a second.
+def await_leftover(run, sip_bytes=0):
+    def is_gone():
+        if sip_bytes:
+            run.read(sip_bytes)
+        return run.is_gone()
+    eventually(is_gone)
 
 def logs_through_tee():
     with Run("", "exec > >(tee bot.log); seq 20000") as run:
         time.sleep(8)
         ending = run.finish()
         assert ending == (0, ""), ending
-        assert run.output == run.file("bot.log") == b"".join(b"%d\n" % n for n in range(1, 20001))
+        assert run.output == run.file("bot.log") == seq(20_000)
 
 # Zero bytes are silence, so they never bring a verdict.
 def zeros(count):
@@ -57,20 +31,20 @@ def leaving(script, place=""):
 def finishes(size, channel, place, sip_bytes):
     code, exit = random.choice([(0, "exit 0"), (0, "sleep 0.5"), (3, "exit 3"), (137, "kill -9 $$")])
     with Run("--grace=15s", leaving(zeros(size), place) + exit, channel) as run:
-        run.await_leftover(sip_bytes)
+        await_leftover(run, sip_bytes)
         ending = run.finish()
-        assert ending == (code, "") and run.file("done") and run.output == bytes(size), (exit, ending)
+        assert ending == (code, "") and run.has("done") and run.output == bytes(size), (exit, ending)
 
 def never_ends(size):
     with Run("--grace=8s", leaving(f"{zeros(size)}; sleep 100") + "exit 3") as run:
-        run.await_leftover()
-        assert run.finish() == (3, KILLED) and run.output == bytes(size)
+        await_leftover(run)
+        assert run.finish() == (3, LEFTOVERS_KILLED) and run.output == bytes(size)
 
 def is_killed_while_held_up(sip_bytes):
     with Run("--grace=8s", leaving(zeros(100 * MIB))) as run:
-        run.await_leftover(sip_bytes)
+        await_leftover(run, sip_bytes)
         ending = run.finish()
-        assert ending == (125, KILLED + LOST) and len(run.output) >= 32 * MIB, ending
+        assert ending == (125, LEFTOVERS_KILLED + OUTPUT_LOST) and len(run.output) >= 32 * MIB, ending
 
 def is_let_go_in_time(afterward, messages):
     with Run("--grace=15s", leaving(f"{zeros(40 * MIB)}; {afterward}")) as run:
@@ -80,16 +54,16 @@ def is_let_go_in_time(afterward, messages):
 def floods_quick_reader():
     command = [os.environ["PROGRAM"], "--grace=8s", "sh", "-c", "cat /dev/zero &"]
     ending = subprocess.run(command, stdout=subprocess.DEVNULL, stderr=subprocess.PIPE, text=True)
-    assert (ending.returncode, ending.stderr) == (0, KILLED), ending
+    assert (ending.returncode, ending.stderr) == (0, LEFTOVERS_KILLED), ending
 
 def is_held_up_until_bot_exits():
     with Run("", f"{zeros(MIB)}; echo > done") as run:
         time.sleep(3)
-        assert not run.file("done") and run.finish() == (0, "")
+        assert not run.has("done") and run.finish() == (0, "")
 
 def is_stopped_when_reader_leaves():
     with Run("--grace=100s", leaving(f"{zeros(MIB)}; echo > printed; sleep 100")) as run:
-        eventually(lambda: run.file("printed"))
+        eventually(lambda: run.has("printed"))
         os.close(run.reader)
         assert run.circles.wait(30) == 141
 
@@ -98,14 +72,14 @@ def outlasts_verdict(is_slow):
     bot = leaving(f"{zeros(MIB)}; sleep 3") + "sleep 0.5; yes Hall | head -20 & sleep 1"
     with Run("--patience=0s --save-wait=15s --grace=15s", bot) as run:
         if is_slow:
-            run.await_leftover()
+            await_leftover(run)
         code, report = run.finish()
-        assert code == 124 and report.endswith("It ended by itself.\n") and run.file("done"), report
+        assert code == 124 and report.endswith("It ended by itself.\n") and run.has("done"), report
 
 def keeps_verdict_beyond_limit():
     bot = leaving(f"{zeros(MIB)}; yes Hall | head -20; cat /dev/zero")
     with Run("--patience=0s --save-wait=15s --grace=8s", bot) as run:
-        run.await_leftover()
+        await_leftover(run)
         code, report = run.finish()
         assert code == 124 and "output was lost" not in report, report
 
@@ -126,7 +100,7 @@ run_cases(
         (is_killed_while_held_up, 0),
         (is_killed_while_held_up, 20_000),
         (is_let_go_in_time, "true", ""),
-        (is_let_go_in_time, "sleep 100", KILLED),
+        (is_let_go_in_time, "sleep 100", LEFTOVERS_KILLED),
         (floods_quick_reader,),
         (is_held_up_until_bot_exits,),
         (is_stopped_when_reader_leaves,),
