@@ -1,5 +1,5 @@
 #!/bin/sh
-# Every process of a bot gets its --grace, whichever of them exits first.
+# When a bot is stopped, every process of it gets its --grace, whichever of them exits first.
 . "$(dirname "$0")/helpers.sh"
 
 cat > bot.py <<'PYTHON'
@@ -27,15 +27,4 @@ for place in '' 'setsid -w'; do
   stop "$bot | cat"
   stop "$bot & wait"
   stop "sh -c '$bot; echo over'; echo over"
-done
-
-# A helper that's still writing the bot's log when the bot ends gets to finish.
-seq 1000 > expected
-for place in '' 'setsid -w'; do
-  for ending in '0 exit 0' '3 exit 3' '137 kill -9 $$'; do
-    rm -f log
-    script="exec > >($place sh -c 'sleep 0.3; tee log'); seq 1000; ${ending#* }"
-    expect_exit "${ending%% *}" --grace 30s bash -c "$script"
-    cmp -s expected log && cmp -s expected out && [ ! -s err ] || fail "lost output: $script"
-  done
 done

@@ -1,10 +1,74 @@
 #!/usr/bin/env python3
-# Once the bot has exited, the reader has no say in whether what it left finishes, up to 32 MiB.
+# What becomes of the processes that a bot leaves when it exits by itself.
 import itertools, os, random, subprocess, time
-from readers import MIB, Run, eventually, run_cases, seq, socket_pair, terminal
+from readers import MIB, Run, eventually, full_pipe, run_cases, seq, socket_pair, terminal
 
 LEFTOVERS_KILLED = "circles: the bot left processes running, and they were killed\n"
 OUTPUT_LOST = "circles: the bot's output was lost: a slow reader was holding those processes up\n"
+REPORT = "\ncircles: exact loop"
+AT_ONCE = "--repeats=2 --patience=0s --save-wait=30s"
+
+# 1. They get --grace to finish, and are then killed. One plain line says so, after the output and
+# before any report, and nothing else is on standard error.
+
+def finishes_the_log(place, code, exit):
+    with Run("--grace=30s", f"exec > >({place} sh -c 'sleep 0.3; tee log'); seq 1000; {exit}") as run:
+        ending = run.finish()
+        assert ending == (code, "") and run.output == run.file("log") == seq(1000), ending
+
+def all_are_killed(code):
+    bot = f"""
+        trap '' HUP TERM  # The helpers inherit this, so closing their terminal doesn't end them.
+        sleep 100 & echo $! > in_group
+        setsid sleep 100 & echo $! > own_session
+        (setsid sleep 100 > /dev/null 2>&1 & echo $! > orphan)
+        sleep 0.3
+        for helper in in_group own_session orphan; do kill -0 $(cat $helper) || exit 99; done
+        exit {code}
+    """
+    with Run("--grace=200ms", bot) as run:
+        assert run.finish()[0] == code
+        assert all(map(run.is_gone, ["in_group", "own_session", "orphan"]))
+
+def keeps_output_and_code():
+    with Run("--grace=200ms", "sleep 5 & echo hi; exit 3") as run:
+        assert run.finish() == (3, LEFTOVERS_KILLED) and run.output == b"hi\n"
+
+def says_if_killed(grace, leftover, messages, code, exit, pause):
+    with Run(f"{AT_ONCE} --grace={grace}", f"{leftover} {exit}", full_pipe) as run:
+        time.sleep(pause)
+        actual_code, errors = run.finish()
+        assert (actual_code, errors.split(REPORT)[0]) == (code, messages), errors
+        assert code != 124 or errors.endswith("It ended by itself.\n"), errors
+
+def says_so_after_the_output():
+    bot = "sleep 100 & echo Hall; echo Hall; read request; seq 100000"
+    with Run(f"{AT_ONCE} --grace=100ms", bot, joins_errors=True) as run:
+        time.sleep(3)
+        run.finish()
+        expected = b"Hall\nHall\n" + seq(100_000) + (LEFTOVERS_KILLED + REPORT).encode()
+        assert run.output.startswith(expected)
+
+exits = [(0, "exit 0"), (3, "exit 3"), (137, "kill -9 $$")]
+run_cases(
+    [(finishes_the_log, place, *exit) for place in ["", "setsid -w"] for exit in exits]
+    + [(all_are_killed, 0), (all_are_killed, 4), (keeps_output_and_code,), (says_so_after_the_output,)]
+    + [
+        (says_if_killed, *leftover, *ending)
+        for leftover in [
+            ("100ms", "sleep 100 &", LEFTOVERS_KILLED),
+            ("100ms", "setsid sleep 100 > /dev/null 2>&1 &", LEFTOVERS_KILLED),
+            ("30s", "", ""),
+            ("30s", "sleep 0.2 &", ""),
+        ]
+        for ending in [(*exit, 0) for exit in exits] + [
+            (124, "echo Hall; echo Hall; read request", 0),
+            (124, "echo Hall; echo Hall", 3),  # It's gone by the time of its verdict.
+        ]
+    ]
+)
+
+# 2. The reader has no say in whether they finish, up to 32 MiB.
 
 # Meanwhile it reads this much, up to fifty times a second.
 def await_leftover(run, sip_bytes=0):
@@ -29,7 +93,7 @@ def leaving(script, place=""):
     return f"{place} sh -c 'echo $$ > pid; {script}; echo > done' &"
 
 def finishes(size, channel, place, sip_bytes):
-    code, exit = random.choice([(0, "exit 0"), (0, "sleep 0.5"), (3, "exit 3"), (137, "kill -9 $$")])
+    code, exit = random.choice(exits + [(0, "sleep 0.5")])
     with Run("--grace=15s", leaving(zeros(size), place) + exit, channel) as run:
         await_leftover(run, sip_bytes)
         ending = run.finish()

@@ -13,6 +13,11 @@ def terminal():
 def socket_pair():
     return [end.detach() for end in socket.socketpair()]
 
+def full_pipe():
+    near_end, far_end = os.pipe()
+    os.write(far_end, b"." * fcntl.fcntl(far_end, fcntl.F_GETPIPE_SZ))
+    return near_end, far_end
+
 def small_pipe():
     near_end, far_end = os.pipe()
     fcntl.fcntl(near_end, fcntl.F_SETPIPE_SZ, 4096)

@@ -19,27 +19,6 @@ expect_exit 124 "$PROGRAM" --patience 0s --save-wait 10ms yes
 echo 'A bot that closes its output is still waited for.'
 expect_exit 5 sh -c 'exec > /dev/null 2>&1; sleep 0.3; exit 5'
 
-echo 'What a bot leaves running when it exits by itself is killed.'
-cat > leaver.sh <<'SH'
-trap '' HUP TERM  # The helpers inherit this, so closing their terminal doesn't end them.
-sleep 100 & echo $! > in_group
-setsid sleep 100 & echo $! > own_session
-(setsid sleep 100 > /dev/null 2>&1 & echo $! > orphan)
-sleep 0.3
-kill -0 $(cat in_group own_session orphan) && exit "$1"
-exit 99
-SH
-for own_code in 0 4; do
-  expect_exit $own_code --grace 200ms sh leaver.sh $own_code
-  for helper in in_group own_session orphan; do
-    is_gone $helper || fail "the helper $helper is still running"
-  done
-done
-
-expect_exit 3 --grace 200ms sh -c 'sleep 5 & echo hi; exit 3'
-echo hi | cmp - out
-echo 'circles: the bot left processes running, and they were killed' | cmp - err || fail 'wrong message'
-
 echo 'A bot that cannot be started is reported.'
 expect_exit 127 ./missing
 expect_text err "circles: can't run ./missing: no such file or folder"
