@@ -22,6 +22,7 @@ expect_exit 5 sh -c 'exec > /dev/null 2>&1; sleep 0.3; exit 5'
 echo 'A bot that cannot be started is reported.'
 expect_exit 127 ./missing
 expect_text err "circles: can't run ./missing: no such file or folder"
+[ ! -s out ] || fail 'it printed something'
 expect_exit 126 ./noise
 
 echo 'A signal ends the bot, and a helper that has left its session.'
@@ -103,6 +104,19 @@ for request in --save-line=save --save-signal=usr1; do
   expect_text err 'confirmed that it had. It was stopped.'
 done
 
+echo 'Each --save-line is sent, in order.'
+expect_exit 124 --patience 0s --repeats 2 --save-line look --save-line 'save night' \
+  --saved 'Game saved' sh -c 'echo Hall; echo Hall; read a; read b; echo "$a, $b"; echo Game saved
+  exec sleep 30'
+printf 'Hall\nHall\nlook, save night\nGame saved\n' | cmp - out
+expect_text err 'The bot was asked to save, and confirmed that it had. It was stopped.'
+
+echo 'A bot that only saved earlier, and ignores SIGTERM, is killed with no save confirmed.'
+expect_exit 124 --patience 0s --repeats 2 --saved 'Game saved' --save-wait 300ms --grace 300ms \
+  sh -c 'trap "" TERM; echo Game saved; echo Hall; echo Hall; exec sleep 30'
+printf 'Game saved\nHall\nHall\n' | cmp - out
+expect_text err "but DID NOT CONFIRM it. It didn't stop in time, and was killed."
+
 echo 'An earlier save that is still waiting in the terminal confirms nothing.'
 cat > autosaver.py <<'PYTHON'
 import os, time
@@ -122,6 +136,10 @@ expect_text err 'DID NOT CONFIRM'
 echo 'With --save-signal, the bot reads the standard input.'
 echo north | expect_exit 0 --save-signal usr1 cat
 expect_text out north
+echo north | expect_exit 124 --patience 0s --repeats 2 --save-signal usr1 --saved 'Game saved' sh -c \
+  'trap "echo Game saved; exit 0" USR1; read way; echo $way; echo $way; while :; do sleep 0.1; done'
+printf 'north\nnorth\nGame saved\n' | cmp - out
+expect_text err 'The bot was asked to save, and confirmed that it had.'
 
 echo 'The --save-signal spares the helpers, which the bot may need for its save.'
 cat > helped.py <<'PYTHON'

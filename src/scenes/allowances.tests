@@ -1,7 +1,7 @@
 // How long a bot may go in circles, in lines and in time.
 import exec { Script, ScriptStep }
-import server/scenarios { start_command }
-import /src/main { headline, playing, with_bot, words }
+import server/scenarios { CommandResult, run_command, start_command }
+import /src/main { headline, playing, replayed, with_bot, words }
 
 with scenarios
 
@@ -15,6 +15,25 @@ test "--longest-loop is the most lines in an exact loop, and a longer one is wan
   })
 }
 
+test "a loop that's too long is reported as wandering, from its second lap" {
+  lines = words("Gate" + " Hall Attic Cellar".repeat(3))
+  result = replayed("--longest-loop 2 --wander 4 --context 1", lines, repeats: 2)
+  expect result.exit_code == 123
+  expect result.stderr.contains("""
+    wandering among 3 familiar states (lines 5 to 8)
+    It never declared any progress.
+
+    How it got there:
+           4  Cellar
+           5  (the repetition begins)
+
+    Visits to each:
+          2x  Hall
+          1x  Attic
+          1x  Cellar
+    """)
+}
+
 test "--memory is how far back a familiar line may be, and doesn't limit an exact loop" {
   with_bot(playing(words("Hall Attic Cellar Stairs ".repeat(9))), () => {
     allowances = "--repeats 3 --wander 15 --patience 0s"
@@ -23,6 +42,14 @@ test "--memory is how far back a familiar line may be, and doesn't limit an exac
     expect headline("{allowances} --longest-loop 2 --memory 3") == "no report"
     expect headline("{allowances} --memory 3")
       == "circles: exact loop of 4 lines, repeated 3 times (lines 1 to 12)"
+  })
+}
+
+test "equal rows that are printed in an instant don't use up the patience" {
+  map = ".....\n".repeat(5)
+  with_bot(Script { steps: [:stdout(map), :sleep(300ms), :stdout("\nCellar\n")], code: 5 }, () => {
+    expect run_command("--repeats 2 --wander 1 bot")
+      == CommandResult { exit_code: 5, stdout: map + "\nCellar\n" }
   })
 }
 

@@ -21,6 +21,30 @@ test "--strip times ignores the clock, but not a counter" {
   })
 }
 
+test "--strip times finds a loop in a counter that goes round" {
+  result = replayed("--strip times", List.filled_by(6, at => "03:00:0{at} turn {at % 2}"))
+  expect result.exit_code == 124
+  expect result.stderr.contains("exact loop of 2 lines, repeated 3 times (lines 1 to 6)")
+}
+
+test "colors, times and a --counter are stripped together" {
+  moves =
+    List.filled_by(3, at => "\u{1b}[3{at + 1}m[20:33:0{at + 1}] Zug {at + 8}: Hall\u{1b}[0m\r")
+  result = replayed("--counter Zug", ["Gate\r\n\r", moves.join("\n")])
+  expect result.exit_code == 124
+  expect result.stderr.contains("""
+    exact loop of 1 line, repeated 3 times (lines 3 to 5)
+    It never declared any progress.
+
+    How it got there:
+           1  Gate
+           3  (the repetition begins)
+
+    The loop:
+              [<time>] Zug <n>: Hall
+    """)
+}
+
 test "with --strip numbers, signs don't hide a loop" {
   rooms = words("Hall Cave")
   rewards = words("-0.31 0.12 0.40 -0.07 +0.05 -1")
