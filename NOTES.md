@@ -79,7 +79,6 @@ None.
   while held up if they were held up in their last half second.
 - After a signal, output is lost, with a message, if its reader is stalled for over 2 seconds.
   So is any output that's still unread `--grace` and 4 seconds after it.
-- Until it's asked to save or exits, the bot waits for a slow reader, and so does the verdict.
 - Leftover processes' output is judged as the bot's is. If the request to save then can't be delivered,
   they get SIGTERM at once. But if the reader is behind, they first get `--save-wait`, within their
   `--grace`, since a quicker reader might have let the request come while the bot was there.
